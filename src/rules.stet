@@ -1,0 +1,98 @@
+// The ingredients that a game is made from. src/wording.stet says what each one means to a player,
+// and src/position.stet enforces it.
+import ./board { Board }
+
+// Which empty squares may take a new piece.
+pub type Placing = anywhere | lowest | touching_own | touching_enemy | apart_from_own | in_line
+
+pub type Gait = step | king | forward | rook | queen | glide | knight
+
+// If it `crumbles`, the square that a piece leaves becomes a hole.
+pub data Movement { gait: Gait, crumbles: Bool = false }
+
+pub type Supply = Int where 2 <= it <= 9
+
+pub type Turn =
+  | place(Placing)
+  | move(Movement)
+  | place_then_move(Supply, Movement)
+  | place_or_move(Placing, Movement)
+
+// A capture that `removes` takes pieces off the board. The others change their color.
+pub table Capture | removes: Bool {
+  peaceful        | false
+  landing         | true
+  leaping         | true
+  sandwich        | true
+  flipping        | false
+  converting      | false
+}
+
+pub type LineLength = Int where 3 <= it <= 5
+pub type Quota = Int where 2 <= it <= 9
+
+// What decides the game at once. It's only tested for the side that has just moved.
+pub type Goal =
+  | line(LineLength)
+  | avoid_line(LineLength)
+  | block
+  | connect
+  | reach
+  | capture(Quota)
+  | gather
+
+// What happens to a side that has no move on its turn.
+pub type Stuck = loses | wins | skips
+
+// What's compared when a game runs out of moves.
+pub type Count = nothing | pieces | largest_group | captures
+
+// What happens when that count is equal.
+pub type Tie = draw | blue_wins
+
+pub const longest_game = 80
+pub type MoveLimit = Int where 2 <= it <= longest_game
+
+pub data Rules {
+  board: Board,
+  turn: Turn,
+  capture: Capture = :peaceful,
+  goal: Goal? = none,
+  stuck: Stuck = :loses,
+  move_limit: MoveLimit? = none,
+  count: Count = :nothing,
+  tie: Tie = :draw,
+}
+  where move_limit is not none or uses_up_squares(turn, capture), "this game might never end",
+    suits(capture, turn), "pieces that move like this can't capture like that"
+
+pub fn Turn.movement(self) -> Movement? {
+  match self {
+    :place(_) => none
+    :move(movement) | :place_then_move(_, movement) | :place_or_move(_, movement) => movement
+  }
+}
+
+pub fn Turn.crumbles(self) -> Bool { @movement() is some(movement) and movement.crumbles }
+
+// Whether every move leaves fewer empty squares, so that the game ends with no move limit.
+pub fn uses_up_squares(turn: Turn, capture: Capture) -> Bool {
+  not capture.removes and (turn is :place(_) or turn.crumbles())
+}
+
+pub fn suits(capture: Capture, turn: Turn) -> Bool {
+  gait = turn.movement()?.gait
+  match capture {
+    :landing => gait is some(:step | :king | :forward | :rook | :queen | :knight)
+    :leaping => gait is some(:step | :king | :forward)
+    :peaceful | :sandwich | :flipping | :converting => true
+  }
+}
+
+// Whether a player would call these the same game, even if they end a little differently.
+pub fn Rules.is_same_game(self, other: Rules) -> Bool {
+  @board == other.board
+    and @turn == other.turn
+    and @capture == other.capture
+    and @goal == other.goal
+}

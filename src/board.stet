@@ -37,6 +37,14 @@ pub fn Board.far_row(self, side: Side) -> Squares {
   whole_row(if side is :gold { @height - 1 } else { 0 })
 }
 
+// The opposite edges that a side has to link, in a game of connection.
+pub fn Board.edges_to_link(self, side: Side) -> (Squares, Squares) {
+  match side {
+    :gold => (whole_row(0), whole_row(@height - 1))
+    :blue => (whole_column(0), whole_column(@width - 1))
+  }
+}
+
 pub fn Board.starting_pieces(self, side: Side) -> Squares {
   ends = @far_row(:gold) | @far_row(:blue)
   edges = whole_column(0) | whole_column(@width - 1)

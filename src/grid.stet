@@ -9,7 +9,8 @@ pub type Square = Int where 0 <= it < 64
 pub type Squares = u64
 
 // A board's width or height.
-pub type Extent = Int where 4 <= it <= 7
+pub type Extent = Int where 4 <= it <= max_extent
+pub const max_extent = 7
 
 pub table Direction | offset: Int {
   up                | 8
@@ -22,11 +23,22 @@ pub table Direction | offset: Int {
   down_right        | -7
 }
 
+pub table Direction.opposite(self) -> Direction {
+  :up         => :down
+  :down       => :up
+  :left       => :right
+  :right      => :left
+  :up_left    => :down_right
+  :up_right   => :down_left
+  :down_left  => :up_right
+  :down_right => :up_left
+}
+
 pub const straight: List<Direction> = [:up, :down, :left, :right]
 pub const all_directions: List<Direction> = Direction.all
 
 const left_column: Squares = 0x0101_0101_0101_0101
-const usable = rectangle(7, 7)
+const usable = rectangle(max_extent, max_extent)
 
 pub fn square_at(column: Int, row: Int) -> Square {
   require 0 <= column < 8, 0 <= row < 8
@@ -46,6 +58,10 @@ pub fn has(squares: Squares, square: Square) -> Bool { (squares & only(square)) 
 pub fn whole_row(row: Int) -> Squares { u64(0x7f) << (8 * row) }
 pub fn whole_column(column: Int) -> Squares { (left_column << column) & usable }
 
+pub fn row_and_column(square: Square) -> Squares {
+  whole_row(row_of(square)) | whole_column(column_of(square))
+}
+
 pub fn rectangle(width: Extent, height: Extent) -> Squares {
   var squares: Squares = 0
   for row in 0..height { squares |= ((u64(1) << width) - 1) << (8 * row) }
@@ -57,6 +73,9 @@ pub fn lowest(squares: Squares) -> Square {
 
   squares.trailing_zeros()
 }
+
+// The lowest square by itself, or no squares if there are none.
+pub fn first_of(squares: Squares) -> Squares { squares & ~without_lowest(squares) }
 
 pub fn without_lowest(squares: Squares) -> Squares { squares & (squares -% 1) }
 

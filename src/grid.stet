@@ -79,14 +79,18 @@ pub fn first_of(squares: Squares) -> Squares { squares & ~without_lowest(squares
 
 pub fn without_lowest(squares: Squares) -> Squares { squares & (squares -% 1) }
 
-// Lists the squares from the bottom left to the top right.
-pub fn list(squares: Squares) -> List<Square> {
-  var found = List<Square>(), rest = squares
+// Visits the squares from the bottom left to the top right.
+pub inline fn for_each(squares: Squares, visit: fn(Square)) {
+  var rest = squares
   while rest != 0 {
-    found.push(lowest(rest))
+    visit(lowest(rest))
     rest = without_lowest(rest)
   }
+}
 
+pub fn list(squares: Squares) -> List<Square> {
+  var found = List<Square>()
+  for_each(squares, square => found.push(square))
   found
 }
 

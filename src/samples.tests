@@ -1,4 +1,5 @@
 // Small games, and a way to write moves, for the tests of other modules.
+import random { Rng }
 import ./board { Board }
 import ./grid { Square }
 import ./position { Move, Position }
@@ -30,4 +31,47 @@ pub fn played(game: Rules, moves: Str) -> Position {
   var now = Position.start(game)
   for text in moves.words() { now.play(move(text)) }
   now
+}
+
+fn pick<T: Copy>(edit rng: Rng, choices: [T]) -> T { choices[rng.below(choices.size)] }
+
+// Any rules at all that the types allow, however poor a game they make.
+pub fn any_rules(edit rng: Rng) -> Rules {
+  placing = pick(edit rng, rules.Placing.all)
+  movement = rules.Movement { gait: pick(edit rng, rules.Gait.all), crumbles: rng.chance(0.3) }
+  turn = pick<rules.Turn>(edit rng, [
+    :place(placing),
+    :move(movement),
+    :place_then_move(rng.between(2, 9), movement),
+    :place_or_move(placing, movement),
+  ])
+
+  capture = pick(edit rng, rules.Capture.all.filter(kind => rules.suits(kind, turn)))
+  length = rng.between(3, 5)
+  goals: List<rules.Goal?> = [
+    none,
+    :line(length),
+    :avoid_line(length),
+    :block,
+    :connect,
+    :reach,
+    :capture(rng.between(2, 9)),
+    :gather,
+  ]
+  is_unlimited = rules.uses_up_squares(turn, capture) and rng.chance(0.8)
+  Rules {
+    board: Board {
+      width: rng.between(4, 7),
+      height: rng.between(4, 7),
+      shape: pick(edit rng, board.Shape.all),
+      setup: pick(edit rng, board.Setup.all),
+    },
+    turn,
+    capture,
+    goal: pick(edit rng, goals),
+    stuck: pick(edit rng, rules.Stuck.all),
+    move_limit: if is_unlimited { none } else { rng.between(2, rules.longest_game) },
+    count: pick(edit rng, rules.Count.all),
+    tie: pick(edit rng, rules.Tie.all),
+  }
 }

@@ -44,7 +44,7 @@ table placing_text(placing: Placing) -> Str {
   :touching_own   => "on an empty square that touches one of yours at a side or corner"
   :touching_enemy => "on an empty square that touches an enemy at a side or corner"
   :apart_from_own => "on an empty square that shares no side with one of yours"
-  :in_line        => "on an empty square in the row or column of the last piece played, if there is one"
+  :in_line        => "on an empty square in the row or column of the last piece played (anywhere at first)"
 }
 
 table gait_text(gait: Gait) -> Str {

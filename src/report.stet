@@ -1,0 +1,84 @@
+// What trial play found out about a game, and whether that makes it worth offering.
+import ./position { Position }
+import ./rules { Rules }
+
+pub table Flaw | text: Str {
+  lopsided     | "one side wins too often"
+  drawish      | "too many draws"
+  forced_win   | "a quick forced win"
+  too_short    | "over too soon"
+  idle_rule    | "a rule hardly matters"
+  mostly_luck  | "thinking doesn't help"
+  too_wide     | "too many lines to check"
+}
+
+// The most that the better side may take of the decided games, and that may be drawn, in percent.
+pub data Limits { lead: u8, draws: u8 }
+
+pub const quick_limits = Limits { lead: 60, draws: 20 }
+
+// There are fewer of these games, so their results vary more by chance.
+pub const deep_limits = Limits { lead: 66, draws: 25 }
+
+pub const min_average_moves = 12
+pub const min_percent_against_random = 80
+
+// The results of games in which both sides thought for `playouts` before each move.
+pub data Tally {
+  playouts: u32,
+  gold_wins: u16 = 0,
+  blue_wins: u16 = 0,
+  draws: u16 = 0,
+  moves: u32 = 0,
+  captures: u32 = 0,
+  ended_by_goal: u16 = 0,
+}
+
+pub fn Tally.decided(self) -> Int { @gold_wins + @blue_wins }
+pub fn Tally.games(self) -> Int { @decided() + @draws }
+
+pub fn Tally.add(edit self, end: Position) {
+  outcome = end.outcome else panic("only a finished game is counted")
+  match outcome.winner {
+    some(:gold) => @gold_wins += 1
+    some(:blue) => @blue_wins += 1
+    none => @draws += 1
+  }
+
+  @moves += u32(end.moves_played())
+  @captures += u32(end.army(:gold).captured + end.army(:blue).captured)
+  if outcome.reason is :goal { @ended_by_goal += 1 }
+}
+
+// `doubt` is how many of the games may be put down to chance, while more are still to be played.
+pub fn Tally.flaw(self, game: Rules, limits: Limits, doubt: u16) -> Flaw? {
+  leader_wins: Int = max(@gold_wins, @blue_wins)
+  if @moves < min_average_moves * @games() { return :too_short }
+  if 100 * (Int(@draws) - doubt) > limits.draws * @games() { return :drawish }
+  if 100 * (leader_wins - doubt) > limits.lead * @decided() { return :lopsided }
+  if game.goal is not none and 2 * (Int(@ended_by_goal) + doubt) < @games() { return :idle_rule }
+  if game.capture is not :peaceful and Int(@captures) + doubt < @games() { return :idle_rule }
+  none
+}
+
+// The results of games between a thinking player and one who moves at random.
+pub data Skill { games: u16 = 0, thinker_wins: u16 = 0 }
+
+pub fn Skill.flaw(self) -> Flaw? {
+  if 100 * Int(@thinker_wins) < min_percent_against_random * Int(@games) {
+    :mostly_luck
+  } else {
+    none
+  }
+}
+
+pub data Report {
+  quick: Tally,
+  deep: Tally,
+  skill: Skill = Skill {},
+  safe_moves: u8 = 0,            // neither side can force a win within this many
+  positions_searched: Size = 0,  // to show that
+}
+
+// A game that has passed its trial.
+pub data Game { rules: Rules, report: Report }

@@ -1,0 +1,50 @@
+import ./samples { played, three_in_a_row }
+
+const sound = Tally { playouts: 1, gold_wins: 50, blue_wins: 50, moves: 2000, ended_by_goal: 100 }
+
+fn flaw_in_results(gold_wins: u16, blue_wins: u16, draws: u16) -> Flaw? {
+  Tally { ..sound, gold_wins, blue_wins, draws }.flaw(three_in_a_row, quick_limits, 0)
+}
+
+test flaw_in_results {
+  60, 40, 0  => none
+  61, 39, 0  => :lopsided
+  39, 61, 0  => :lopsided
+  50, 30, 20 => :lopsided
+  40, 40, 20 => none
+  40, 39, 21 => :drawish
+  0, 0, 100  => :drawish
+}
+
+test "a short game is refused, and so is one whose goal or capture is idle" {
+  expect Tally { ..sound, moves: 1199 }.flaw(three_in_a_row, quick_limits, 0) == :too_short
+  expect Tally { ..sound, ended_by_goal: 49 }.flaw(three_in_a_row, quick_limits, 0) == :idle_rule
+  expect sound.flaw(Rules { ..three_in_a_row, capture: :flipping }, quick_limits, 0) == :idle_rule
+}
+
+test "early results get the benefit of the doubt" {
+  early = Tally { ..sound, gold_wins: 11, blue_wins: 5 }
+  expect early.flaw(three_in_a_row, quick_limits, 2) is none
+  expect early.flaw(three_in_a_row, quick_limits, 0) == :lopsided
+}
+
+expect Skill { games: 10, thinker_wins: 8 }.flaw() is none
+expect Skill { games: 10, thinker_wins: 7 }.flaw() == :mostly_luck
+
+test "each result is counted under its own name" {
+  var tally = Tally { playouts: 1 }
+  tally.add(played(three_in_a_row, "a1 a2 b1 b2 c1"))
+  tally.add(played(three_in_a_row, "a1 a2 b1 b2 c1"))
+  tally.add(played(three_in_a_row, "a1 a2 b1 b2 d4 c2"))
+  tally.add(played(Rules { ..three_in_a_row, move_limit: 2, capture: :converting }, "a1 a2"))
+  tally.add(played(Rules { ..three_in_a_row, move_limit: 2 }, "a1 a2"))
+  expect tally == Tally {
+    playouts: 1,
+    gold_wins: 2,
+    blue_wins: 1,
+    draws: 2,
+    moves: 20,
+    captures: 1,
+    ended_by_goal: 3,
+  }
+}

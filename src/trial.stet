@@ -1,0 +1,154 @@
+// Tests one set of rules by playing it. The cheapest tests come first, and the work is done in
+// short slices, so that the screen can be drawn between them.
+import random { Rng }
+import ./board { Side }
+import ./forced_win { Hunt }
+import ./position { Position }
+import ./report { Flaw, Game, Report, Tally }
+import ./rules { Rules }
+import ./search { Search }
+
+// How much a trial plays. Tests ask for less than the program does.
+pub data Effort {
+  quick_games: u8 = 160,
+  quick_playouts: u16 = 150,
+  skill_games: u8 = 32,
+  deep_games: u8 = 32,
+  deep_playouts: u16 = 1500,
+  horizon: u8 = 8,  // how many moves a win has to take, not to count as quick
+  max_positions: Size = 30_000_000,
+}
+
+// A slice's size. Each takes some tens of milliseconds on one core.
+const tables_at_once = 16
+const playouts_per_slice = 150
+const hunt_steps_per_slice = 400_000
+
+pub table Stage | title: Str {
+  quick_play    | "Quick self-play"
+  skill         | "Against random moves"
+  hunt          | "Search for a forced win"
+  deep_play     | "Deeper self-play"
+}
+
+pub type Verdict = passed(Game) | rejected(Flaw)
+
+// One trial game. If there's a `random_side`, it doesn't think.
+data Table { now: Position, playouts: Size, random_side: Side?, search: Search? = none, rng: Rng }
+
+// Plays one move, or thinks about it for one slice.
+fn Table.advance(edit self) {
+  if @now.is_over() { return }
+  if @now.mover == @random_side { return @now.play(search.random_move(@now, edit @rng)) }
+
+  var thinking = @search.take() else Search.new(@now, @playouts, @rng.next())
+  if thinking.think(playouts_per_slice) is some(move) {
+    @now.play(move)
+  } else {
+    @search = thinking
+  }
+}
+
+pub type Trial {
+  pub readonly rules: Rules,
+  effort: Effort,
+  pub readonly stage: Stage = :quick_play,
+  pub readonly report: Report,
+  tables: List<Table> = [],
+  hunt: Hunt,
+  rng: Rng,
+}
+
+pub fn Trial.new(game: Rules, effort: Effort, seed: u64) -> Trial {
+  Trial {
+    rules: game,
+    effort,
+    report: Report {
+      quick: Tally { playouts: effort.quick_playouts },
+      deep: Tally { playouts: effort.deep_playouts },
+    },
+    hunt: Hunt.new(Position.start(game), effort.horizon),
+    rng: random.new(seed),
+  }
+}
+
+// One of the games that are being played, for the player to watch.
+pub fn Trial.on_show(self) -> Position { @tables.first()?.now else Position.start(@rules) }
+
+// How much of a stage has been done, and how much there is to do at most.
+pub fn Trial.progress(self, stage: Stage) -> (Size, Size) {
+  match stage {
+    :quick_play => (@report.quick.games(), @effort.quick_games)
+    :skill => (@report.skill.games, @effort.skill_games)
+    :hunt => (@hunt.positions, @effort.max_positions)
+    :deep_play => (@report.deep.games(), @effort.deep_games)
+  }
+}
+
+// Does one slice of work, and returns the verdict once there is one.
+pub fn Trial.advance(edit self) -> Verdict? {
+  if @stage is :hunt { return :rejected(try @advance_hunt()) }
+
+  if not @advance_tables() { return none }
+  (done, total) = @progress(@stage)
+  doubt = if done < total { u16(done.isqrt() / 2) } else { 0 }
+  flaw = match @stage {
+    :quick_play => @report.quick.flaw(@rules, report.quick_limits, doubt)
+    :deep_play => @report.deep.flaw(@rules, report.deep_limits, doubt)
+    :skill | :hunt => if done < total { none } else { @report.skill.flaw() }
+  }
+
+  if flaw is some(found) { return :rejected(found) }
+  if done < total { return none }
+  if @stage is :deep_play { return :passed(Game { rules: @rules, report: @report }) }
+  @stage = if @stage is :quick_play { :skill } else { :hunt }
+  none
+}
+
+fn Trial.advance_hunt(edit self) -> Flaw? {
+  match @hunt.advance(hunt_steps_per_slice) {
+    some(:forced(_)) => return :forced_win
+    some(:not_forced) => {
+      @report.safe_moves = @effort.horizon
+      @report.positions_searched = @hunt.positions
+      @stage = :deep_play
+    }
+    none => if @hunt.positions > @effort.max_positions { return :too_wide }
+  }
+
+  none
+}
+
+// Returns true when a round of games has ended, and been counted. Counting whole rounds keeps the
+// early results from leaning toward short games.
+fn Trial.advance_tables(edit self) -> Bool {
+  if @tables.is_empty() { @start_round() }
+  @tables.parallel_each((_, edit each) => each.advance())
+  if not @tables.all(each => each.now.is_over()) { return false }
+
+  for each in @tables {
+    if each.random_side is some(side) {
+      @report.skill.games += 1
+      if each.now.outcome?.winner == side.other() { @report.skill.thinker_wins += 1 }
+    } else if @stage is :quick_play {
+      @report.quick.add(each.now)
+    } else {
+      @report.deep.add(each.now)
+    }
+  }
+
+  @tables.clear()
+  true
+}
+
+fn Trial.start_round(edit self) {
+  (done, total) = @progress(@stage)
+  for index in done..min(done + tables_at_once, total) {
+    @tables.push(Table {
+      now: Position.start(@rules),
+      playouts: if @stage is :deep_play { @effort.deep_playouts } else { @effort.quick_playouts },
+      random_side: if @stage is :skill { Side.all[index % 2] } else { none },
+      rng: random.new(@rng.next()),
+    })
+  }
+}

@@ -107,6 +107,7 @@ fn Move.vacated(self) -> Squares {
   if @from is some(square) { only(square) } else { 0 }
 }
 
+// allow(slow-guard): checking every move, even in a playout, keeps illegal ones out of any game
 pub fn Position.play(edit self, move: Move) {
   require @allows(move)
 

@@ -6,6 +6,7 @@ pub table Flaw | text: Str {
   lopsided     | "one side wins too often"
   drawish      | "too many draws"
   forced_win   | "a quick forced win"
+  copyable     | "mirroring can't be beaten"
   too_short    | "over too soon"
   idle_rule    | "a rule hardly matters"
   mostly_luck  | "thinking doesn't help"
@@ -21,6 +22,7 @@ pub const quick_limits = Limits { lead: 60, draws: 20 }
 pub const deep_limits = Limits { lead: 66, draws: 25 }
 
 pub const min_average_moves = 12
+pub const min_copycat_losses = 2
 pub const min_percent_against_random = 80
 
 // The results of games in which both sides thought for `playouts` before each move.
@@ -72,10 +74,24 @@ pub fn Skill.flaw(self) -> Flaw? {
   }
 }
 
+// How a player that mirrors the other's moves did, over several ways of doing that.
+pub data Mirroring { games: u16 = 0, games_each_way: u16 = 0, fewest_losses: u16? = none }
+
+pub fn Mirroring.add_way(edit self, games: u16, losses: u16) {
+  @games += games
+  @games_each_way = games
+  @fewest_losses = min(@fewest_losses else losses, losses)
+}
+
+pub fn Mirroring.flaw(self) -> Flaw? {
+  if @fewest_losses is some(losses) and losses < min_copycat_losses { :copyable } else { none }
+}
+
 pub data Report {
   quick: Tally,
   deep: Tally,
   skill: Skill = Skill {},
+  mirroring: Mirroring = Mirroring {},
   safe_moves: u8 = 0,            // neither side can force a win within this many
   positions_searched: Size = 0,  // to show that
 }

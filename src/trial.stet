@@ -2,8 +2,9 @@
 // short slices, so that the screen can be drawn between them.
 import random { Rng }
 import ./board { Side }
+import ./copycat { Copycat }
 import ./forced_win { Hunt }
-import ./position { Position }
+import ./position { Move, Position }
 import ./report { Flaw, Game, Report, Tally }
 import ./rules { Rules }
 import ./search { Search }
@@ -24,8 +25,10 @@ const tables_at_once = 16
 const playouts_per_slice = 150
 const hunt_steps_per_slice = 400_000
 
+// In the order that they're run.
 pub table Stage | title: Str {
   quick_play    | "Quick self-play"
+  mirroring     | "Against a copycat"
   skill         | "Against random moves"
   hunt          | "Search for a forced win"
   deep_play     | "Deeper self-play"
@@ -33,19 +36,39 @@ pub table Stage | title: Str {
 
 pub type Verdict = passed(Game) | rejected(Flaw)
 
-// One trial game. If there's a `random_side`, it doesn't think.
-data Table { now: Position, playouts: Size, random_side: Side?, search: Search? = none, rng: Rng }
+// Who plays a trial game. One side always thinks, and a copycat does when it can't copy.
+type Pairing = both_think | random(Side) | copying(Copycat)
+
+// One trial game.
+data Table { now: Position, playouts: Size, pairing: Pairing, search: Search? = none, rng: Rng }
 
 // Plays one move, or thinks about it for one slice.
 fn Table.advance(edit self) {
   if @now.is_over() { return }
-  if @now.mover == @random_side { return @now.play(search.random_move(@now, edit @rng)) }
+  if @move_without_thought() is some(move) { return @now.play(move) }
 
   var thinking = @search.take() else Search.new(@now, @playouts, @rng.next())
   if thinking.think(playouts_per_slice) is some(move) {
     @now.play(move)
   } else {
     @search = thinking
+  }
+}
+
+fn Table.move_without_thought(edit self) -> Move? {
+  match @pairing {
+    :random(side) if side == @now.mover => search.random_move(@now, edit @rng)
+    :copying(way) if way.side == @now.mover => way.reply(@now)
+    else => none
+  }
+}
+
+// Whether the side that thinks has beaten one that doesn't.
+fn Table.has_thinker_won(self) -> Bool {
+  match @pairing {
+    :both_think => false
+    :random(side) => @now.outcome?.winner == side.other()
+    :copying(way) => @now.outcome?.winner == way.side.other()
   }
 }
 
@@ -79,6 +102,7 @@ pub fn Trial.on_show(self) -> Position { @tables.first()?.now else Position.star
 pub fn Trial.progress(self, stage: Stage) -> (Size, Size) {
   match stage {
     :quick_play => (@report.quick.games(), @effort.quick_games)
+    :mirroring => (@report.mirroring.games, Copycat.all.size * tables_at_once)
     :skill => (@report.skill.games, @effort.skill_games)
     :hunt => (@hunt.positions, @effort.max_positions)
     :deep_play => (@report.deep.games(), @effort.deep_games)
@@ -95,13 +119,14 @@ pub fn Trial.advance(edit self) -> Verdict? {
   flaw = match @stage {
     :quick_play => @report.quick.flaw(@rules, report.quick_limits, doubt)
     :deep_play => @report.deep.flaw(@rules, report.deep_limits, doubt)
+    :mirroring => @report.mirroring.flaw()
     :skill | :hunt => if done < total { none } else { @report.skill.flaw() }
   }
 
   if flaw is some(found) { return :rejected(found) }
   if done < total { return none }
   if @stage is :deep_play { return :passed(Game { rules: @rules, report: @report }) }
-  @stage = if @stage is :quick_play { :skill } else { :hunt }
+  @stage = Stage.all[Int(@stage) + 1]
   none
 }
 
@@ -126,15 +151,17 @@ fn Trial.advance_tables(edit self) -> Bool {
   @tables.parallel_each((_, edit each) => each.advance())
   if not @tables.all(each => each.now.is_over()) { return false }
 
-  for each in @tables {
-    if each.random_side is some(side) {
-      @report.skill.games += 1
-      if each.now.outcome?.winner == side.other() { @report.skill.thinker_wins += 1 }
-    } else if @stage is :quick_play {
-      @report.quick.add(each.now)
-    } else {
-      @report.deep.add(each.now)
+  games = u16(@tables.size)
+  thinker_wins = u16(@tables.count(each => each.has_thinker_won()))
+  match @stage {
+    :quick_play => for each in @tables { @report.quick.add(each.now) }
+    :deep_play => for each in @tables { @report.deep.add(each.now) }
+    :mirroring => @report.mirroring.add_way(games, thinker_wins)
+    :skill => {
+      @report.skill.games += games
+      @report.skill.thinker_wins += thinker_wins
     }
+    :hunt => panic("the hunt plays no games")
   }
 
   @tables.clear()
@@ -147,7 +174,11 @@ fn Trial.start_round(edit self) {
     @tables.push(Table {
       now: Position.start(@rules),
       playouts: if @stage is :deep_play { @effort.deep_playouts } else { @effort.quick_playouts },
-      random_side: if @stage is :skill { Side.all[index % 2] } else { none },
+      pairing: match @stage {
+        :skill => :random(Side.all[index % 2])
+        :mirroring => :copying(Copycat.all[index / tables_at_once])
+        :quick_play | :deep_play | :hunt => :both_think
+      },
       rng: random.new(@rng.next()),
     })
   }

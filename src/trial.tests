@@ -51,3 +51,9 @@ test "a fair game passes, with a report of all that was played" {
     == (48, 16, 16)
   expect game.report.safe_moves == 5 and game.report.positions_searched > 0
 }
+
+test "a game that looks fair in self-play is rejected if mirroring wins it" {
+  set_time_limit(120s)
+  game = Rules { ..filling, board: Board { width: 6, height: 5 }, goal: :avoid_line(4) }
+  expect verdict(game, Effort {}) == :rejected(:copyable)
+}

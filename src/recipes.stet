@@ -41,7 +41,7 @@ pub fn suggest_name(theme: Theme, edit rng: Rng) -> Text {
   "{pick(edit rng, adjectives)} {pick(edit rng, theme.nouns)}"
 }
 
-fn pick<T: Copy>(edit rng: Rng, choices: [T]) -> T { choices[rng.below(choices.size)] }
+pub fn pick<T: Copy>(edit rng: Rng, choices: [T]) -> T { choices[rng.below(choices.size)] }
 
 // The heart of a game: how its turns go, and the pieces that those need at the start.
 data Play { turn: Turn, setup: Setup }

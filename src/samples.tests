@@ -4,6 +4,7 @@ import ./board { Board }
 import ./grid { Square }
 import ./position { Move, Position }
 import ./rules { Rules }
+import ./trial { Effort }
 
 pub const small_board = Board { width: 4, height: 4 }
 
@@ -13,6 +14,15 @@ pub const three_in_a_row = Rules {
   turn: :place(:anywhere),
   goal: :line(3),
   stuck: :skips,
+}
+
+pub const brief = Effort {
+  quick_games: 48,
+  quick_playouts: 30,
+  skill_games: 16,
+  deep_games: 16,
+  deep_playouts: 60,
+  horizon: 5,
 }
 
 pub fn square(name: Str) -> Square { grid.square_at(Int(name[0] - 'a'), Int(name[1] - '1')) }

@@ -1,14 +1,5 @@
 import ./board { Board }
-import ./samples { three_in_a_row }
-
-const brief = Effort {
-  quick_games: 48,
-  quick_playouts: 30,
-  skill_games: 16,
-  deep_games: 16,
-  deep_playouts: 60,
-  horizon: 5,
-}
+import ./samples { brief, three_in_a_row }
 
 fn finish(take trial: Trial) -> Verdict {
   loop {

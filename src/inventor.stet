@@ -1,0 +1,55 @@
+// Invents a game, by putting one candidate after another on trial until one passes.
+import random { Rng }
+import ./recipes { Theme }
+import ./report { Flaw, Game }
+import ./rules { Rules }
+import ./trial { Effort, Trial }
+
+// A theme isn't used again until this many other games have been offered.
+const theme_rest = 4
+
+// Keeping to a theme stops those that pass easily from crowding out the others, but a theme whose
+// good games have all been played has to be given up.
+const candidates_per_theme = 100
+
+pub type Inventor {
+  pub readonly seen: List<Rules>,  // what the player has been given, oldest first
+  effort: Effort,
+  pub readonly theme: Theme,
+  pub readonly trial: Trial? = none,
+  pub readonly rejections: List<Flaw> = [],
+  proposals: Size = 0,
+  rng: Rng,
+}
+
+pub fn Inventor.new(take seen: List<Rules>, effort: Effort, seed: u64) -> Inventor {
+  var rng = random.new(seed)
+  theme = rested_theme(seen, edit rng)
+  Inventor { seen, effort, theme, rng }
+}
+
+fn rested_theme(seen: [Rules], edit rng: Rng) -> Theme {
+  recent = seen.last_items(theme_rest).map(game => recipes.theme_of(game))
+  recipes.pick(edit rng, Theme.all.filter(theme => not recent.has(theme)))
+}
+
+// Does one slice of work, and returns the game once there is one.
+pub fn Inventor.advance(edit self) -> Game? {
+  var current = @trial.take() else try @next_trial()
+  match current.advance() {
+    some(:passed(game)) => return game
+    some(:rejected(flaw)) => @rejections.push(flaw)
+    none => @trial = current
+  }
+
+  none
+}
+
+// Returns none if the candidate that was drawn isn't new.
+fn Inventor.next_trial(edit self) -> Trial? {
+  @proposals += 1
+  if @proposals % candidates_per_theme == 0 { @theme = recipes.pick(edit @rng, Theme.all) }
+  candidate = recipes.propose(@theme, edit @rng)
+  if @seen.any(game => game.is_same_game(candidate)) { return none }
+  Trial.new(candidate, @effort, @rng.next())
+}

@@ -1,0 +1,43 @@
+import ./samples { brief }
+
+fn invent(seen: List<Rules>, seed: u64) -> Game {
+  var inventor = Inventor.new(seen, brief, seed)
+  loop {
+    if inventor.advance() is some(game) { return game }
+  }
+}
+
+test "a game is offered with the results of a whole trial" {
+  set_time_limit(120s)
+  game = invent([], 1)
+  expect game.report.quick.games() == brief.quick_games
+    and game.report.deep.games() == brief.deep_games
+  expect game.report.mirroring.games > 0 and game.report.safe_moves == brief.horizon
+}
+
+test "a candidate that was seen isn't tried, even if it would end differently" {
+  var first = Inventor.new([], brief, 1)
+  var second = copy first
+  drawn = first.next_trial()?.rules else panic("nothing has been seen")
+  second.seen.push(Rules { ..drawn, move_limit: 77, tie: :blue_wins })
+  expect second.next_trial() is none and second.next_trial() is not none
+}
+
+test "any five games in a row call for five kinds of thinking" (seed: u64) {
+  var rng = random.new(seed), seen = List<Rules>()
+  for _ in 0..12 {
+    seen.push(recipes.propose(Inventor.new(seen, brief, rng.next()).theme, edit rng))
+    recent = seen.last_items(5).map(game => recipes.theme_of(game))
+    expect Set.of(recent).size == recent.size
+  }
+}
+
+test "a theme is given up in the end" {
+  var inventor = Inventor.new([], brief, 1), themes = Set<Theme>()
+  for _ in 0..500 {
+    _ = inventor.next_trial()
+    themes.add(inventor.theme)
+  }
+
+  expect themes.size > 1
+}

@@ -39,6 +39,8 @@ pub data Tally {
 pub fn Tally.decided(self) -> Int { @gold_wins + @blue_wins }
 pub fn Tally.games(self) -> Int { @decided() + @draws }
 
+pub fn Tally.average_moves(self) -> Int { @moves / @games() }
+
 pub fn Tally.add(edit self, end: Position) {
   outcome = end.outcome else panic("only a finished game is counted")
   match outcome.winner {

@@ -15,8 +15,8 @@ pub data Effort {
   quick_playouts: u16 = 150,
   skill_games: u8 = 32,
   deep_games: u8 = 32,
-  deep_playouts: u16 = 1500,
-  horizon: u8 = 8,  // how many moves a win has to take, not to count as quick
+  deep_playouts: u16 = 1200,  // or more, for a short game
+  horizon: u8 = 8,            // how many moves a win has to take, not to count as quick
   max_positions: Size = 30_000_000,
 }
 
@@ -24,6 +24,8 @@ pub data Effort {
 const tables_at_once = 16
 const playouts_per_slice = 150
 const hunt_steps_per_slice = 400_000
+
+const usual_length = 32
 
 // In the order that they're run.
 pub table Stage | title: Str {
@@ -136,12 +138,20 @@ fn Trial.advance_hunt(edit self) -> Flaw? {
     some(:not_forced) => {
       @report.safe_moves = @effort.horizon
       @report.positions_searched = @hunt.positions
+      @report.deep.playouts = deep_playouts(@effort, @report.quick)
       @stage = :deep_play
     }
     none => if @hunt.positions > @effort.max_positions { return :too_wide }
   }
 
   none
+}
+
+// A short game is the likeliest to give way to a strong player. It's also cheap to play, by the
+// square of its length, so it can be given more thought in the same time.
+fn deep_playouts(effort: Effort, quick: Tally) -> u32 {
+  length = min(quick.average_moves(), usual_length)
+  u32(Int(effort.deep_playouts) * usual_length * usual_length / (length * length))
 }
 
 // Returns true when a round of games has ended, and been counted. Counting whole rounds keeps the
@@ -173,7 +183,7 @@ fn Trial.start_round(edit self) {
   for index in done..min(done + tables_at_once, total) {
     @tables.push(Table {
       now: Position.start(@rules),
-      playouts: if @stage is :deep_play { @effort.deep_playouts } else { @effort.quick_playouts },
+      playouts: if @stage is :deep_play { @report.deep.playouts } else { @report.quick.playouts },
       pairing: match @stage {
         :skill => :random(Side.all[index % 2])
         :mirroring => :copying(Copycat.all[index / tables_at_once])

@@ -48,3 +48,13 @@ test "a game that looks fair in self-play is rejected if mirroring wins it" {
   game = Rules { ..filling, board: Board { width: 6, height: 5 }, goal: :avoid_line(4) }
   expect verdict(game, Effort {}) == :rejected(:copyable)
 }
+
+fn playouts_for(moves: u32) -> u32 {
+  deep_playouts(Effort { deep_playouts: 100 }, Tally { playouts: 1, draws: 1, moves })
+}
+
+test playouts_for {
+  16 => 400
+  32 => 100
+  64 => 100
+}

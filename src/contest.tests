@@ -1,14 +1,4 @@
-import ./board { Board }
-import ./rules { Movement }
-import ./samples { square }
-
-const race = Rules {
-  board: Board { width: 5, height: 6, setup: :double_rows },
-  turn: :move(Movement { gait: :forward }),
-  capture: :landing,
-  goal: :reach,
-  move_limit: 60,
-}
+import ./samples { race, square }
 
 fn Contest.choose_at(edit self, name: Str) {
   @cursor = square(name)

@@ -5,6 +5,7 @@ import ./grid { Square }
 import ./position { Move, Position }
 import ./rules { Rules }
 import ./trial { Effort }
+import ./report
 
 pub const small_board = Board { width: 4, height: 4 }
 
@@ -84,4 +85,27 @@ pub fn any_rules(edit rng: Rng) -> Rules {
     count: pick(edit rng, rules.Count.all),
     tie: pick(edit rng, rules.Tie.all),
   }
+}
+
+// Rules with a made-up report, as if they had passed a trial.
+pub fn game_of(game: Rules) -> report.Game {
+  report.Game {
+    rules: game,
+    report: report.Report {
+      quick: report.Tally { playouts: 150, gold_wins: 80, blue_wins: 72, draws: 8, moves: 3200 },
+      deep: report.Tally { playouts: 1200, gold_wins: 14, blue_wins: 17, draws: 1, moves: 704 },
+      skill: report.Skill { games: 32, thinker_wins: 31 },
+      mirroring: report.Mirroring { games: 64, games_each_way: 16, fewest_losses: 9 },
+      safe_moves: 8,
+      positions_searched: 12_345,
+    },
+  }
+}
+
+pub const race = Rules {
+  board: Board { width: 5, height: 6, setup: :double_rows },
+  turn: :move(rules.Movement { gait: :forward }),
+  capture: :landing,
+  goal: :reach,
+  move_limit: 60,
 }

@@ -1,0 +1,59 @@
+// Lays out a board with its rules beside it.
+import extra/term_ui as ui
+import extra/tui { Run, Style }
+import ./board_view { Marks }
+import ./position { Position }
+import ./rules { Rules }
+import ./wording
+
+pub const heading = Style { color: :cyan, bold: true }
+pub const muted = Style { dim: true }
+
+// The rules keep at least this much room before the board gets larger.
+const rules_columns = 44
+const widest_rules = 72
+const narrowest_board = 28
+
+// `below_board` draws up to `extra_rows` rows under the board.
+pub fn show(now: Position, marks: Marks, extra_rows: Size, below_board: fn()) {
+  ui.with_size((columns, rows) => ui.row(height: :fill, gap: 2, () => {
+    scale =
+      board_view.scale_for(now.rules.board, max(columns - rules_columns, 32), rows - extra_rows)
+    ui.column(width: :fixed(max(scale.columns(now.rules.board), narrowest_board)), () => {
+      board_view.show(now, marks, scale)
+      below_board()
+    })
+
+    show_rules(now.rules)
+  }))
+}
+
+// On a terminal that's too small for them, Page Up and Page Down scroll the rules.
+fn show_rules(game: Rules) {
+  paragraphs = wording.describe(game).map(paragraph => runs_of(paragraph))
+  ui.with_size((room, rows) => {
+    columns = min(room, widest_rules)
+    needed = paragraphs.sum(runs => tui.wrap(runs, columns).size)
+    gap = if needed + paragraphs.size <= rows { 1 } else { 0 }
+    ui.scroll("rules", takes_focus: false, width: :fixed(columns), () => {
+      ui.column(gap: gap, padding: (0, 0), () => {
+        for runs in paragraphs { ui.styled_text(runs) }
+      })
+    })
+  })
+}
+
+fn runs_of(paragraph: wording.Paragraph) -> List<Run> {
+  [Run { text: "{paragraph.topic}: ", style: heading }, Run { text: paragraph.text }]
+}
+
+// A row of keys and what they do.
+pub fn key_row(keys: [(Str, Str)]) {
+  var runs = List<Run>()
+  for (key, meaning) in keys {
+    runs.push(Run { text: key, style: Style { bold: true } })
+    runs.push(Run { text: " {meaning}  ", style: muted })
+  }
+
+  ui.styled_text(runs)
+}

@@ -1,0 +1,99 @@
+// The screen for a match, and the keys that play it.
+import extra/term_ui as ui
+import extra/tui { Key, Run, Style }
+import ./app { Sitting }
+import ./board { Side }
+import ./board_view { Marks, side_style, symbol }
+import ./commentary
+import ./contest { Contest, Level }
+import ./game_view { heading, key_row, muted }
+import ./grid { Direction }
+import ./recipes
+
+// Long enough to see one's own move before the board changes again.
+const reply_pause = 400ms
+
+const cursor_keys: List<(Key, Char, Direction)> = [
+  (:left, 'h', :left),
+  (:down, 'j', :down),
+  (:up, 'k', :up),
+  (:right, 'l', :right),
+]
+
+pub fn show(current: Sitting, level: Level, notice: Str) {
+  bout = current.bout
+  ui.row(gap: 2, () => {
+    ui.styled_text(
+      runs: [
+        Run { text: current.name, style: heading },
+        Run { text: " · a game of {recipes.theme_of(current.game.rules).title}", style: muted },
+      ],
+      wraps: false,
+      width: :fill,
+    )
+
+    ui.label("Level: {level.title}")
+  })
+
+  game_view.show(bout.now(), marks(bout), 3, () => {
+    for side in Side.all { show_standing(bout, side) }
+    limit = if bout.now().rules.move_limit is some(most) { " of {most}" } else { "" }
+    ui.label("  Moves played: {bout.now().moves_played()}{limit}", style: muted)
+  })
+
+  ui.styled_text([
+    Run { text: "{commentary.last_event(bout)} " },
+    Run { text: notice, style: Style { color: :yellow } },
+  ])
+
+  ui.text(
+    commentary.prompt(bout),
+    style: Style { bold: true, reverse: bout.now().is_over() },
+    width: :fit,
+  )
+  key_row([
+    ("←↓↑→", "move"),
+    ("Tab", "next choice"),
+    ("Space", "pick or play"),
+    ("Esc", "put down"),
+    ("u", "take back"),
+  ])
+}
+
+fn marks(bout: Contest) -> Marks {
+  now = bout.now()
+  Marks {
+    cursor: if now.is_over() { none } else { bout.cursor },
+    picked: bout.picked,
+    targets: bout.targets(),
+    threatened: if bout.aimed_move() is some(move) { now.victims(move) } else { 0 },
+    just_captured: if bout.course.past.last() is some(before) and now.last_move is some(move) {
+      before.victims(move)
+    } else {
+      0
+    },
+  }
+}
+
+fn show_standing(bout: Contest, side: Side) {
+  who = if side == bout.player { "you" } else { "CPU" }
+  ui.styled_text([
+    Run { text: "{symbol(side)} {side.title}", style: side_style(side) },
+    Run { text: " ({who}) {commentary.standing(bout.now(), side)}" },
+  ])
+}
+
+pub fn handle_keys(edit bout: Contest) {
+  for (arrow, letter, direction) in cursor_keys {
+    if ui.is_pressed(arrow) or ui.is_pressed(:char(letter)) { bout.move_cursor(direction) }
+  }
+
+  if ui.is_pressed(:tab) { bout.jump_cursor() }
+  if ui.is_pressed(:tab, mods: :shift) { bout.jump_cursor(is_backward: true) }
+  if ui.is_pressed(:escape) { bout.put_down() }
+  if ui.is_pressed(:char(' ')) or ui.is_pressed(:enter) { bout.choose() }
+  if ui.is_pressed(:char('u')) or ui.is_pressed(:backspace) { bout.take_back() }
+  if bout.has_reply() and ui.after("reply {bout.now().moves_played()}", reply_pause) {
+    bout.play_reply()
+  }
+}

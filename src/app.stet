@@ -10,10 +10,16 @@ import ./trial { Effort }
 
 pub data Sitting { name: Text, game: Game, bout: Contest }
 
+// What's asked before a match is abandoned.
+pub type Departure = new_game | rematch | quit
+
+pub type Dialog = trial_results | confirm(Departure)
+
 pub type App {
   pub level: Level = :casual,
   pub sitting: Sitting? = none,
   pub readonly inventor: Inventor? = none,  // while there is one, the sitting waits
+  pub dialog: Dialog? = none,
   pub notice: Text = "",
   seen: List<Rules> = [],
   effort: Effort,
@@ -41,10 +47,9 @@ pub fn App.is_busy(self) -> Bool {
 pub fn App.work(edit self) {
   if edit @inventor is some(busy) {
     game = busy.advance() else return
-    rejected = busy.rejections.size.with_noun("candidate", "candidates")
     @seen.push(game.rules)
     @sit_down(recipes.suggest_name(recipes.theme_of(game.rules), edit @rng), game)
-    @notice = "Invented just now, after rejecting {rejected}."
+    @notice = "This game is new. Press t to see how it was tested."
   } else if edit @sitting is some(current) {
     current.bout.think(@level)
   }
@@ -55,6 +60,12 @@ pub fn App.sit_down(edit self, name: Str, game: Game) {
   player = recipes.pick(edit @rng, Side.all)
   @sitting = Sitting { name, game, bout: Contest.new(game.rules, player, @rng.next()) }
   @inventor = none
+}
+
+// Whether the player has put moves into a match that isn't over.
+pub fn App.is_mid_match(self) -> Bool {
+  bout = @sitting?.bout else return false
+  @inventor is none and not bout.now().is_over() and bout.now().army(bout.player).moves_made > 0
 }
 
 // Starts the same game again, with the sides swapped.

@@ -38,7 +38,10 @@ pub fn Inventor.advance(edit self) -> Game? {
   var current = @trial.take() else try @next_trial()
   match current.advance() {
     some(:passed(game)) => return game
-    some(:rejected(flaw)) => @rejections.push(flaw)
+    some(:rejected(flaw)) => {
+      @rejections.push(flaw)
+      @trial = @next_trial()
+    }
     none => @trial = current
   }
 

@@ -1,8 +1,9 @@
 // Chooses the screen, runs the background work and handles the keys that aren't moves.
 import extra/term_ui as ui
-import ./app { App }
+import ./app { App, Departure }
 import ./game_view { key_row }
 import ./match_view
+import ./trial_view
 
 // Work stops for a frame, and any keys, after this long or this many slices.
 const work_time = 25ms
@@ -18,28 +19,69 @@ pub fn show(edit state: App) {
     false
   })
 
-  if state.inventor is not none {
-    ui.spinner("Inventing a game")
-    ui.spacer()
-    key_row([("q", "quit")])
-    if ui.is_pressed(:escape) { state.stop_inventing() }
-  } else {
-    show_match(edit state)
+  if state.inventor is not none { show_inventing(edit state) } else { show_match(edit state) }
+  if ui.is_pressed(:char('q')) { ask_to_leave(edit state, :quit) }
+  match state.dialog {
+    some(:trial_results) => show_trial_results(edit state)
+    some(:confirm(departure)) => show_confirmation(edit state, departure)
+    none => {}
   }
 
-  if ui.is_pressed(:char('q')) { ui.quit() }
   if state.is_busy() and ui.every("work", work_beat) { work(edit state) }
+}
+
+fn show_inventing(edit state: App) {
+  if state.inventor is some(busy) { trial_view.show_inventing(busy) }
+  var keys: List<(Str, Str)> = [("q", "quit")]
+  if state.sitting is not none { keys.insert(0, ("Esc", "back to the last game")) }
+  key_row(keys)
+  if ui.is_pressed(:escape) { state.stop_inventing() }
 }
 
 fn show_match(edit state: App) {
   edit current = state.sitting else panic("there's a match unless one is being invented")
   match_view.show(current, state.level, state.notice)
-  key_row([("n", "new game"), ("r", "rematch"), ("d", "level"), ("q", "quit")])
+  key_row([("n", "new game"), ("r", "rematch"), ("d", "level"), ("t", "trial"), ("q", "quit")])
 
   match_view.handle_keys(edit current.bout) catch refusal { state.notice = refusal.text }
   if ui.is_pressed(:char('d')) { state.level = state.level.next() }
-  if ui.is_pressed(:char('r')) { state.rematch() }
-  if ui.is_pressed(:char('n')) { state.start_inventing() }
+  if ui.is_pressed(:char('t')) { state.dialog = :trial_results }
+  if ui.is_pressed(:char('r')) { ask_to_leave(edit state, :rematch) }
+  if ui.is_pressed(:char('n')) { ask_to_leave(edit state, :new_game) }
+}
+
+fn show_trial_results(edit state: App) {
+  current = state.sitting else panic("results are only opened from a match")
+  ui.dialog("trial", "How {current.name} was tested", width: :fixed(72), gap: 1, () => {
+    trial_view.show_report(current.game.report)
+    key_row([("Esc", "close")])
+    if ui.is_pressed(:escape) or ui.is_pressed(:char('t')) { state.dialog = none }
+  })
+}
+
+fn ask_to_leave(edit state: App, departure: Departure) {
+  if state.is_mid_match() {
+    state.dialog = :confirm(departure)
+  } else {
+    leave(edit state, departure)
+  }
+}
+
+fn leave(edit state: App, departure: Departure) {
+  state.dialog = none
+  match departure {
+    :new_game => state.start_inventing()
+    :rematch => state.rematch()
+    :quit => ui.quit()
+  }
+}
+
+fn show_confirmation(edit state: App, departure: Departure) {
+  ui.dialog("confirm", "Abandon this match?", width: :fixed(34), () => {
+    key_row([("y", "yes"), ("Esc", "keep playing")])
+    if ui.is_pressed(:char('y')) { leave(edit state, departure) }
+    if ui.is_pressed(:escape) or ui.is_pressed(:char('n')) { state.dialog = none }
+  })
 }
 
 fn work(edit state: App) {

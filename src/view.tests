@@ -3,6 +3,8 @@ import ./recipes { Theme }
 import ./rules { Rules }
 import ./samples { brief, game_of, race }
 import ./wording
+import ./trial
+import ./report
 
 // The program on a screen with no terminal.
 data Rig { state: App, session: ui.Session }
@@ -70,9 +72,42 @@ test "a game is invented, and the next can be called off" {
   set_time_limit(120s)
   var rig = Rig.new()
   expect rig.press("\x1b").contains("Inventing")
+  rig.wait_for("Candidate 1 is playing itself")
   rig.wait_for("Your turn")
   expect rig.press("n").contains("Inventing")
   expect rig.press("\x1b").contains("Your turn")
+}
+
+test "the inventing screen moves, and says why candidates were rejected" {
+  set_time_limit(120s)
+  var rig = Rig.new()
+  rig.state = App.new(trial.Effort { ..brief, quick_games: 1 }, 1)
+  rig.wait_for("Quick self-play")
+  rig.wait_for("Rejected so far")
+  expect report.Flaw.all.any(flaw => rig.screen().contains(flaw.text))
+  _ = rig.press("q")
+  expect rig.session.has_quit()
+}
+
+test "t shows the game's trial results" {
+  var rig = playing(race)
+  results = rig.press("t")
+  expect results.contains("160 games, at 150 playouts")
+  expect results.contains("████████████▒▒▒▒▒▒▒▒▒▒··  Gold won 80, Blue won 72, 8 drawn")
+  expect results.contains("Gold won 14, Blue won 17, 1 drawn") and results.contains("had 22 moves")
+  expect results.contains("first 8 moves")
+    and results.contains("31 of 32")
+    and results.contains("lost 9 of 16")
+  expect not rig.press("\x1b").contains("Gold won")
+}
+
+test "one stray key doesn't end a match" {
+  key = each("n", "r", "q")
+  var rig = playing(race)
+  before = rig.press("\t \t ")
+  expect rig.press(key).contains("Abandon this match?")
+  expect rig.press("\x1b") == before and not rig.session.has_quit()
+  expect not rig.press("{key}y").contains("Gold played") or rig.session.has_quit()
 }
 
 // The text to the right of the board, without its spaces.

@@ -100,3 +100,4 @@ pub data Report {
 
 // A game that has passed its trial.
 pub data Game { rules: Rules, report: Report }
+  where report.quick.games() > 0 and report.deep.games() > 0, "this game's trial has no results"

@@ -1,0 +1,76 @@
+import random
+import sim
+import system { FakeDisk }
+import tasks
+import ./library { Favorite, NameTaken }
+import ./samples { game_of, race, three_in_a_row }
+
+with Fs, Disk, FileInfo, FileControl = FakeDisk.new()
+
+const file = "games/library.json"
+
+fn favorite(name: Str) -> Favorite { Favorite { name, game: game_of(race) } }
+
+fn names_on_disk() -> List<Text> {
+  Shelf.open("games").contents.favorites.map(each => each.name)
+}
+
+test "any game is read back exactly as it was saved" (seed: u64) {
+  var rng = random.new(seed), shelf = Shelf.open("games")
+  kept = Favorite { name: "Jeu \"à\" moi", game: game_of(samples.any_rules(edit rng)) }
+  shelf.change(:save(kept))
+  shelf.change(:remember(kept.game.rules))
+  expect Shelf.open("games").contents == Library { favorites: [kept], seen: [kept.game.rules] }
+}
+
+test "a name that's taken doesn't replace its game, and a delete takes only its own" {
+  var shelf = Shelf.open("games")
+  for name in ["a", "b", "a"] { shelf.change(:save(favorite(name))) }
+  other = Favorite { name: "a", game: game_of(three_in_a_row) }
+  expect shelf.change(:save(other)) fails NameTaken {}
+  shelf.change(:delete(other))
+  expect names_on_disk() == ["a", "b"]
+  shelf.change(:delete(favorite("a")))
+  expect names_on_disk() == ["b"]
+}
+
+test "a damaged file is reported and left alone" {
+  var shelf = Shelf.open("games")
+  shelf.change(:save(favorite("a")))
+  good = io.read_text(file)
+  damaged =
+    each(good[..40], good.replace(`"width":5`, `"width":9`), good.replace(`"move_limit":60,`, ""))
+  io.save(file, damaged)
+  expect Shelf.open("games") fails json.Error { .. }
+  expect shelf.change(:save(favorite("b"))) fails json.Error { .. }
+  expect io.read_text(file) == damaged
+}
+
+test "copies that save at the same time keep each other's games" {
+  simulate(only: [], () => {
+    _ = tasks.map(["a", "b", "c"], name => {
+      var shelf = Shelf.open("games")
+      shelf.change(:save(favorite(name)))
+    })
+  })
+
+  expect names_on_disk().sorted() == ["a", "b", "c"]
+}
+
+test "a crash, a failing disk or a power cut loses no favorite" {
+  var first = Shelf.open("games")
+  first.change(:save(favorite("old")))
+  was_saved = simulate(() => sim.with_crashes(() => {
+    {
+      var shelf = Shelf.open("games")
+      shelf.change(:save(favorite("new")))
+      true
+    } catch _ {
+      false
+    }
+  }))
+
+  Disk.restart(Sim.below(9))
+  names = names_on_disk()
+  expect names == ["old", "new"] or (names == ["old"] and not was_saved)
+}

@@ -6,6 +6,7 @@ import ./inventor { Inventor }
 import ./recipes
 import ./report { Game }
 import ./rules { Rules }
+import ./shelf { Shelf }
 import ./trial { Effort }
 
 pub data Sitting { name: Text, game: Game, bout: Contest }
@@ -21,18 +22,21 @@ pub type App {
   pub readonly inventor: Inventor? = none,  // while there is one, the sitting waits
   pub dialog: Dialog? = none,
   pub notice: Text = "",
-  seen: List<Rules> = [],
+  shelf: Shelf,
+  unrecorded: List<Rules> = [],  // games that were given, but couldn't be noted on the shelf
   effort: Effort,
   rng: Rng,
 }
 
-pub fn App.new(effort: Effort, seed: u64) -> App {
-  var app = App { effort, rng: random.new(seed) }
+pub fn App.new(take shelf: Shelf, effort: Effort, seed: u64) -> App {
+  var app = App { shelf, effort, rng: random.new(seed) }
   app.start_inventing()
   app
 }
 
-pub fn App.start_inventing(edit self) { @inventor = Inventor.new(@seen, @effort, @rng.next()) }
+pub fn App.start_inventing(edit self) {
+  @inventor = Inventor.new(@shelf.contents.seen + @unrecorded, @effort, @rng.next())
+}
 
 // Goes back to the match that was left, if there is one.
 pub fn App.stop_inventing(edit self) {
@@ -47,11 +51,18 @@ pub fn App.is_busy(self) -> Bool {
 pub fn App.work(edit self) {
   if edit @inventor is some(busy) {
     game = busy.advance() else return
-    @seen.push(game.rules)
-    @sit_down(recipes.suggest_name(recipes.theme_of(game.rules), edit @rng), game)
-    @notice = "This game is new. Press t to see how it was tested."
+    @offer(game)
   } else if edit @sitting is some(current) {
     current.bout.think(@level)
+  }
+}
+
+fn App.offer(edit self, game: Game) {
+  @sit_down(recipes.suggest_name(recipes.theme_of(game.rules), edit @rng), game)
+  @notice = "This game is new. Press t to see how it was tested."
+  @shelf.change(:remember(game.rules)) catch e {
+    @unrecorded.push(game.rules)
+    @notice = "Can't note that you've seen this game: {e}"
   }
 }
 

@@ -14,6 +14,10 @@ pub type Change = remember(Rules) | save(Favorite) | delete(Favorite)
 
 pub data NameTaken {}
 
+pub NameTaken is Shown {
+  fn text(self) -> LogLine { "another favorite has that name" }
+}
+
 pub fn Library.apply(edit self, change: Change) {
   match change {
     :remember(game) => @seen.push(game)

@@ -4,9 +4,11 @@
 import cli
 import io
 import screen_io { ScreenIo }
+import settings
 import terminal
 import extra/term_ui as ui
 import ./app { App }
+import ./shelf { Shelf }
 import ./trial { Effort }
 import ./view
 
@@ -17,6 +19,12 @@ data Options is cli.Cli {
 
 // How long the program has to finish after a signal such as SIGTERM.
 const time_to_stop = 5s
+
+fn data_folder() -> Path {
+  settings.path("XDG_DATA_HOME/novelty")
+    else settings.path("HOME/.local/share/novelty")
+    else fail settings.invalid("HOME", "it isn't set")
+}
 
 // Takes over the terminal, runs the view until it ends, and then puts the terminal back.
 fn run_on_screen(edit app: App) -> ui.Ending {
@@ -35,7 +43,11 @@ fn run_on_screen(edit app: App) -> ui.Ending {
 
 fn main() -> u8 {
   options = cli.read<Options>("novelty") catch e { return cli.report(e) }
-  var app = App.new(Effort {}, options.seed else Random.bytes(8).load_le64(0))
+  shelf = Shelf.open(data_folder()) catch e {
+    return io.report(1, "novelty: can't read your saved games (library.json): {e}")
+  }
+
+  var app = App.new(shelf, Effort {}, options.seed else Random.bytes(8).load_le64(0))
   ending = run_on_screen(edit app) catch e {
     return io.report(1, "novelty: can't use the terminal: {e}")
   }

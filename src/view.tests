@@ -1,16 +1,20 @@
 import random
+import system { FakeDisk }
 import ./recipes { Theme }
 import ./rules { Rules }
 import ./samples { brief, game_of, race }
+import ./shelf { Shelf }
 import ./wording
 import ./trial
 import ./report
+
+with Fs, Disk, FileInfo, FileControl = FakeDisk.new()
 
 // The program on a screen with no terminal.
 data Rig { state: App, session: ui.Session }
 
 fn Rig.new(size: (Int, Int) = (80, 24)) -> Rig {
-  Rig { state: App.new(brief, 1), session: ui.Session.new(size) }
+  Rig { state: App.new(Shelf.open("games"), brief, 1), session: ui.Session.new(size) }
 }
 
 fn playing(game: Rules, size: (Int, Int) = (80, 24)) -> Rig {
@@ -81,7 +85,7 @@ test "a game is invented, and the next can be called off" {
 test "the inventing screen moves, and says why candidates were rejected" {
   set_time_limit(120s)
   var rig = Rig.new()
-  rig.state = App.new(trial.Effort { ..brief, quick_games: 1 }, 1)
+  rig.state = App.new(Shelf.open("games"), trial.Effort { ..brief, quick_games: 1 }, 1)
   rig.wait_for("Quick self-play")
   rig.wait_for("Rejected so far")
   expect report.Flaw.all.any(flaw => rig.screen().contains(flaw.text))

@@ -1,0 +1,29 @@
+import system { FakeDisk }
+import ./samples { brief, game_of, race }
+
+with Fs, Disk, FileInfo, FileControl = FakeDisk.new()
+
+fn launch() -> App { App.new(Shelf.open("games"), brief, 1) }
+
+fn App.invented(edit self) -> Rules {
+  while @inventor is not none { @work() }
+  @sitting?.game.rules else panic("there's no game")
+}
+
+test "a later run isn't given the same game, even from the same seed" {
+  set_time_limit(120s)
+  var first_run = launch()
+  first = first_run.invented()
+  var second_run = launch()
+  expect second_run.inventor?.seen == [first]
+  expect not second_run.invented().is_same_game(first)
+}
+
+test "on a full disk, play goes on with a warning and the game still counts as seen" {
+  var state = launch()
+  Fs.free_bytes = 0
+  state.offer(game_of(race))
+  expect state.sitting?.game.rules == race and state.notice.contains("Can't note")
+  state.start_inventing()
+  expect state.inventor?.seen == [race]
+}

@@ -1,8 +1,10 @@
 // The program's state: the game on the table, and the one that's being invented.
 import random { Rng }
+import unicode
 import ./board { Side }
 import ./contest { Contest, Level }
 import ./inventor { Inventor }
+import ./library { Favorite }
 import ./recipes
 import ./report { Game }
 import ./rules { Rules }
@@ -14,7 +16,10 @@ pub data Sitting { name: Text, game: Game, bout: Contest }
 // What's asked before a match is abandoned.
 pub type Departure = new_game | rematch | quit
 
-pub type Dialog = trial_results | confirm(Departure)
+pub data Naming { typed: Text = "", problem: Text = "" }
+pub data Browsing { selected: Size = 0, is_deleting: Bool = false, problem: Text = "" }
+
+pub type Dialog = trial_results | confirm(Departure) | naming(Naming) | favorites(Browsing)
 
 pub type App {
   pub level: Level = :casual,
@@ -43,7 +48,9 @@ pub fn App.stop_inventing(edit self) {
   if @sitting is not none { @inventor = none }
 }
 
+// Work waits while the favorites are open, so that no new game is used up unseen.
 pub fn App.is_busy(self) -> Bool {
+  if @dialog is some(:favorites(_)) { return false }
   @inventor is not none or (@sitting is some(current) and current.bout.needs_thought())
 }
 
@@ -85,3 +92,19 @@ pub fn App.rematch(edit self) {
     current.bout = Contest.new(current.game.rules, current.bout.player.other(), @rng.next())
   }
 }
+
+pub fn App.close_dialog(edit self) { @dialog = none }
+
+pub fn App.favorites(self) -> [Favorite] { @shelf.contents.favorites }
+
+// Saves the game on the table. If nothing was typed, it keeps the name that it has.
+pub fn App.save_as(edit self, typed: Str) {
+  edit current = @sitting else panic("there's no game to save")
+  trimmed = unicode.trim(typed)
+  name: Text = if trimmed.is_empty() { current.name } else { trimmed }
+  @shelf.change(:save(Favorite { name, game: current.game }))
+  @notice = "Saved as {name}."
+  current.name = name
+}
+
+pub fn App.delete(edit self, favorite: Favorite) { @shelf.change(:delete(favorite)) }

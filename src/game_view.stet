@@ -29,14 +29,14 @@ pub fn show(now: Position, marks: Marks, extra_rows: Size, below_board: fn()) {
 }
 
 // On a terminal that's too small for them, Page Up and Page Down scroll the rules.
-fn show_rules(game: Rules) {
+pub fn show_rules(game: Rules) {
   paragraphs = wording.describe(game).map(paragraph => runs_of(paragraph))
   ui.with_size((room, rows) => {
     columns = min(room, widest_rules)
     needed = paragraphs.sum(runs => tui.wrap(runs, columns).size)
     gap = if needed + paragraphs.size <= rows { 1 } else { 0 }
     ui.scroll("rules", takes_focus: false, width: :fixed(columns), () => {
-      ui.column(gap: gap, padding: (0, 0), () => {
+      ui.column(gap: gap, () => {
         for runs in paragraphs { ui.styled_text(runs) }
       })
     })

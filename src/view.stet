@@ -1,6 +1,7 @@
 // Chooses the screen, runs the background work and handles the keys that aren't moves.
 import extra/term_ui as ui
-import ./app { App, Departure }
+import ./app { App, Browsing, Departure, Naming }
+import ./favorites_view
 import ./game_view { key_row }
 import ./match_view
 import ./trial_view
@@ -21,9 +22,12 @@ pub fn show(edit state: App) {
 
   if state.inventor is not none { show_inventing(edit state) } else { show_match(edit state) }
   if ui.is_pressed(:char('q')) { ask_to_leave(edit state, :quit) }
+  if ui.is_pressed(:char('f')) { state.dialog = :favorites(Browsing {}) }
   match state.dialog {
     some(:trial_results) => show_trial_results(edit state)
     some(:confirm(departure)) => show_confirmation(edit state, departure)
+    some(:naming(naming)) => favorites_view.show_naming(edit state, naming)
+    some(:favorites(browsing)) => favorites_view.show_list(edit state, browsing)
     none => {}
   }
 
@@ -32,7 +36,7 @@ pub fn show(edit state: App) {
 
 fn show_inventing(edit state: App) {
   if state.inventor is some(busy) { trial_view.show_inventing(busy) }
-  var keys: List<(Str, Str)> = [("q", "quit")]
+  var keys: List<(Str, Str)> = [("f", "favorites"), ("q", "quit")]
   if state.sitting is not none { keys.insert(0, ("Esc", "back to the last game")) }
   key_row(keys)
   if ui.is_pressed(:escape) { state.stop_inventing() }
@@ -41,11 +45,20 @@ fn show_inventing(edit state: App) {
 fn show_match(edit state: App) {
   edit current = state.sitting else panic("there's a match unless one is being invented")
   match_view.show(current, state.level, state.notice)
-  key_row([("n", "new game"), ("r", "rematch"), ("d", "level"), ("t", "trial"), ("q", "quit")])
+  key_row([
+    ("n", "new game"),
+    ("r", "rematch"),
+    ("d", "level"),
+    ("t", "trial"),
+    ("s", "save"),
+    ("f", "favorites"),
+    ("q", "quit"),
+  ])
 
   match_view.handle_keys(edit current.bout) catch refusal { state.notice = refusal.text }
   if ui.is_pressed(:char('d')) { state.level = state.level.next() }
   if ui.is_pressed(:char('t')) { state.dialog = :trial_results }
+  if ui.is_pressed(:char('s')) { state.dialog = :naming(Naming {}) }
   if ui.is_pressed(:char('r')) { ask_to_leave(edit state, :rematch) }
   if ui.is_pressed(:char('n')) { ask_to_leave(edit state, :new_game) }
 }
@@ -55,7 +68,7 @@ fn show_trial_results(edit state: App) {
   ui.dialog("trial", "How {current.name} was tested", width: :fixed(72), gap: 1, () => {
     trial_view.show_report(current.game.report)
     key_row([("Esc", "close")])
-    if ui.is_pressed(:escape) or ui.is_pressed(:char('t')) { state.dialog = none }
+    if ui.is_pressed(:escape) or ui.is_pressed(:char('t')) { state.close_dialog() }
   })
 }
 
@@ -68,7 +81,7 @@ fn ask_to_leave(edit state: App, departure: Departure) {
 }
 
 fn leave(edit state: App, departure: Departure) {
-  state.dialog = none
+  state.close_dialog()
   match departure {
     :new_game => state.start_inventing()
     :rematch => state.rematch()
@@ -80,7 +93,7 @@ fn show_confirmation(edit state: App, departure: Departure) {
   ui.dialog("confirm", "Abandon this match?", width: :fixed(34), () => {
     key_row([("y", "yes"), ("Esc", "keep playing")])
     if ui.is_pressed(:char('y')) { leave(edit state, departure) }
-    if ui.is_pressed(:escape) or ui.is_pressed(:char('n')) { state.dialog = none }
+    if ui.is_pressed(:escape) or ui.is_pressed(:char('n')) { state.close_dialog() }
   })
 }
 

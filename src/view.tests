@@ -1,12 +1,12 @@
 import random
 import system { FakeDisk }
 import ./recipes { Theme }
-import ./rules { Rules }
-import ./samples { brief, game_of, race }
-import ./shelf { Shelf }
-import ./wording
-import ./trial
 import ./report
+import ./rules { Rules }
+import ./samples { brief, game_of, race, three_in_a_row }
+import ./shelf { Shelf }
+import ./trial
+import ./wording
 
 with Fs, Disk, FileInfo, FileControl = FakeDisk.new()
 
@@ -112,6 +112,61 @@ test "one stray key doesn't end a match" {
   expect rig.press(key).contains("Abandon this match?")
   expect rig.press("\x1b") == before and not rig.session.has_quit()
   expect not rig.press("{key}y").contains("Gold played") or rig.session.has_quit()
+}
+
+fn saved_names() -> List<Text> {
+  Shelf.open("games").contents.favorites.map(each => each.name)
+}
+
+test "a game is named, saved and played again in a later run" {
+  var first = playing(race)
+  expect first.press("s  quick run \r").contains("Saved as quick run.")
+  expect not first.session.has_quit() and saved_names() == ["quick run"]
+
+  var second = Rig.new()
+  expect second.press("f").contains("far row")
+  expect second.press("\r").contains("quick run · a game of racing")
+  expect second.state.sitting?.game == game_of(race) and second.state.inventor is none
+}
+
+test "a name that's taken is refused, and can be mended" {
+  var first = playing(race), second = playing(three_in_a_row)
+  _ = first.press("s\r")
+  expect second.press("s\r").contains("Not saved: another favorite has that name.")
+  expect not second.press("Other").contains("Not saved")
+  _ = second.press("\r")
+  expect saved_names() == ["Test Game", "Other"]
+}
+
+test "a save that fails says so" {
+  var rig = playing(race)
+  Fs.free_bytes = 0
+  expect rig.press("s\r").contains("Not saved") and saved_names().is_empty()
+}
+
+test "a favorite is only deleted after a yes" {
+  var rig = playing(race)
+  expect rig.press("sa\rsb\rf\x1b[Bx").contains("Delete b for good?")
+  _ = rig.press("\x1b")
+  _ = rig.press("yx\x1b[Ay")
+  expect saved_names() == ["a", "b"]
+  _ = rig.press("\x1b[Bxy")
+  expect saved_names() == ["a"]
+  expect rig.press("xy\rx").contains("There are none yet.")
+}
+
+test "no keys break the screen, at any size" (choices: List<u8>, seed: u64, columns: u8, rows: u8) {
+  var rng = random.new(seed)
+  var rig = playing(samples.any_rules(edit rng), (columns, rows / 4))
+  _ = rig.screen()
+  for choice in choices.first_items(60) {
+    events = rig.session.active_events()
+    rig.session.send_event(events[choice % events.size])
+    if rig.state.inventor is none { rig.session.advance(500ms) }
+    _ = rig.screen()
+  }
+
+  expect rig.state.sitting is not none
 }
 
 // The text to the right of the board, without its spaces.

@@ -25,7 +25,11 @@ fn move_text(before: Position, move: Move) -> Text {
 pub fn prompt(bout: Contest) -> Text {
   now = bout.now()
   if now.outcome is some(outcome) { return result_text(now, outcome, bout.player) }
-  if bout.is_computers_turn() { return "The computer is thinking…" }
+  if bout.has_reply() { return "The computer is about to move." }
+  if bout.is_computers_turn() {
+    return "The computer is thinking… {bout.playouts_so_far().with_commas()} playouts"
+  }
+
   if bout.aimed_move() is some(move) { return "Your turn. Space plays {move_text(now, move)}." }
   if bout.picked is not none {
     return "Your turn. Choose a + square, or press Esc to put the piece down."

@@ -30,7 +30,7 @@ pub fn show_naming(edit state: App, take naming: Naming) {
 
 pub fn show_list(edit state: App, take browsing: Browsing) {
   favorites = copy state.favorites()
-  ui.dialog("favorites", "Favorites", width: :percent(98), height: :percent(96), () => {
+  ui.dialog("favorites", "Favorites", width: :percent(100), height: :percent(100), () => {
     ui.row(height: :fill, gap: 2, () => {
       if favorites.is_empty() {
         return ui.text("There are none yet. Press s during a match to save its game.")

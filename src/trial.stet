@@ -98,7 +98,12 @@ pub fn Trial.new(game: Rules, effort: Effort, seed: u64) -> Trial {
 }
 
 // One of the games that are being played, for the player to watch.
-pub fn Trial.on_show(self) -> Position { @tables.first()?.now else Position.start(@rules) }
+pub fn Trial.on_show(self) -> Position {
+  @tables.first_where(each => not each.now.is_over())?.now else Position.start(@rules)
+}
+
+// Games that have ended, but won't be counted until the rest of their round has.
+pub fn Trial.uncounted_games(self) -> Size { @tables.count(each => each.now.is_over()) }
 
 // How much of a stage has been done, and how much there is to do at most.
 pub fn Trial.progress(self, stage: Stage) -> (Size, Size) {
@@ -148,9 +153,9 @@ fn Trial.advance_hunt(edit self) -> Flaw? {
 }
 
 // A short game is the likeliest to give way to a strong player. It's also cheap to play, by the
-// square of its length, so it can be given more thought in the same time.
+// square of its length, so it can be given up to four times the thought.
 fn deep_playouts(effort: Effort, quick: Tally) -> u32 {
-  length = min(quick.average_moves(), usual_length)
+  length = quick.average_moves().clamp(usual_length / 2, usual_length)
   u32(Int(effort.deep_playouts) * usual_length * usual_length / (length * length))
 }
 

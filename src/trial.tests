@@ -54,6 +54,7 @@ fn playouts_for(moves: u32) -> u32 {
 }
 
 test playouts_for {
+  12 => 400
   16 => 400
   32 => 100
   64 => 100

@@ -38,7 +38,7 @@ fn show_stage(current: Trial, stage: Stage) {
   } else if stage is :hunt {
     "{done.with_commas()} tried"
   } else {
-    "{done} of {total} games"
+    "{done + current.uncounted_games()} of {total} games"
   }
 
   ui.label("{stage.title.pad_end(25)}{progress}", style: Style {

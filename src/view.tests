@@ -62,7 +62,7 @@ test "keys work while the computer thinks" {
   var rig = playing(race)
   expect rig.press("dd\t \t ").contains("Level: Master")
   rig.session.advance(work_beat)
-  expect rig.screen().contains("thinking")
+  expect rig.screen().contains("thinking… 4,000 playouts")
   expect rig.press("u").contains("Your turn")
 }
 

@@ -13,9 +13,11 @@ import ./trial { Effort }
 import ./view
 
 // Invents a new board game for every match, and plays it against you.
-data Options is cli.Cli {
+data Options {
   seed: u64?,  // make the same random choices as another run with this seed
 }
+
+Options is cli.Cli { seed as "SEED" }
 
 // How long the program has to finish after a signal such as SIGTERM.
 const time_to_stop = 5s

@@ -92,7 +92,7 @@ fn draw_square(edit frame: Frame, now: Position, marks: Marks, scale: Scale, squ
   x = scale.left_of(grid.column_of(square))
   y = scale.top_of(now.rules.board, grid.row_of(square))
   middle = y + scale.height / 2
-  if not has(now.ground, square) {
+  if not has(now.ground(), square) {
     for line in 0..scale.height { frame.put(x, y + line, "░".repeat(scale.width), line_style) }
   } else if Side.all.first_where(side => has(now.pieces(side), square)) is some(side) {
     if scale is :large {
@@ -129,11 +129,11 @@ fn brackets(now: Position, marks: Marks, square: Square) -> (Str, Str, Style)? {
 
   if marks.picked == square { return (">", "<", Style { color: :green, bold: true }) }
   if has(marks.threatened, square) { return ("×", "×", Style { color: :red, bold: true }) }
-  if is_target and not has(now.empty(), square) {
+  if is_target and not has(now.empty, square) {
     return ("+", "+", Style { color: :green, bold: true })
   }
 
   if now.last_move?.to == square { return ("(", ")", Style {}) }
-  if has(marks.just_captured & ~now.empty(), square) { return ("'", "'", Style { color: :red }) }
+  if has(marks.just_captured & ~now.empty, square) { return ("'", "'", Style { color: :red }) }
   none
 }

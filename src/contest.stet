@@ -70,7 +70,7 @@ pub fn Contest.move_cursor(edit self, direction: grid.Direction) {
 
 // Goes to the next square where there's something to do, in reading order or against it.
 pub fn Contest.jump_cursor(edit self, is_backward: Bool = false) {
-  stops = grid.list(@now().ground)
+  stops = grid.list(@now().ground())
     .filter(square => grid.has(@targets(), square) or (@picked is none and @can_pick(square)))
   sign = if is_backward { -1 } else { 1 }
   nearest = stops.min_by(

@@ -79,6 +79,11 @@ pub fn first_of(squares: Squares) -> Squares { squares & ~without_lowest(squares
 
 pub fn without_lowest(squares: Squares) -> Squares { squares & (squares -% 1) }
 
+pub proof fn one_fewer(squares: Squares, square: Square) {
+  require has(squares, square)
+  claim (squares & ~only(square)).count_ones() == squares.count_ones() - 1
+}
+
 // Visits the squares from the bottom left to the top right.
 pub inline fn for_each(squares: Squares, visit: fn(Square)) {
   var rest = squares

@@ -4,11 +4,20 @@ import ./position { Move, Position }
 import ./rules { Rules }
 
 pub type History { pub readonly past: List<Position> = [], pub readonly now: Position }
+  // No match can last more than 80 moves, however often moves are taken back.
+  claim @now.is_sound() and @past.size + @now.moves_left() <= 80
+  claim every played, earlier in @past {
+    earlier.is_sound() and played + earlier.moves_left() <= 80
+  }
+  claim @past.size <= 80
 
 pub fn History.new(game: Rules) -> History { History { now: Position.start(game) } }
 
 // Returns false, and changes nothing, if the move isn't legal.
 pub fn History.play(edit self, move: Move) -> Bool {
+  claim result == (old @now).allows(move)
+  claim if result { @past == old @past + [old @now] } else { self == old self }
+
   if not @now.allows(move) { return false }
   @past.push(@now)
   @now.play(move)
@@ -17,6 +26,15 @@ pub fn History.play(edit self, move: Move) -> Bool {
 
 // Goes back to just before this side's last move. Returns false if it hasn't made one.
 pub fn History.take_back(edit self, side: Side) -> Bool {
+  claim result == (old @past).any(earlier => earlier.mover == side)
+  claim if not result { self == old self }
+  claim if result {
+    @past.size < (old @past).size
+      and @past + [@now] == (old @past)[..@past.size + 1]
+      and @now.mover == side
+      and every later in @past.size + 1..(old @past).size { (old @past)[later].mover != side }
+  }
+
   at = @past.find_last_where(earlier => earlier.mover == side) else return false
   @now = @past[at]
   @past.truncate(at)

@@ -12,6 +12,8 @@ const line_directions: List<Direction> = [:right, :up, :up_left, :up_right]
 
 // Where a new piece may go. `last` is the square of the last piece played.
 pub fn Layout.placements(self, placing: Placing, last: Square?) -> Squares {
+  claim (result & ~@empty) == 0
+
   allowed = match placing {
     :anywhere => @empty
     :lowest => ~all_above(@empty)
@@ -33,6 +35,8 @@ fn all_above(squares: Squares) -> Squares {
 
 // Where any of these pieces may move to.
 pub fn Layout.destinations(self, pieces: Squares, gait: Gait, capture: Capture) -> Squares {
+  claim capture is :landing or (result & ~@empty) == 0
+
   open = if capture is :landing { @empty | @enemy } else { @empty }
   reached = match gait {
     :step => beside(pieces)

@@ -16,7 +16,7 @@ pub data Army { pieces: Squares, moves_made: Size = 0, captured: Size = 0 }
 
 pub type Position {
   pub readonly rules: Rules,
-  pub readonly ground: Squares,  // all but the holes
+  pub readonly empty: Squares,
   gold: Army,
   blue: Army,
   pub readonly mover: Side = :gold,
@@ -24,12 +24,32 @@ pub type Position {
   pub readonly outcome: Outcome? = none,
 }
 
+// The most moves that can still be played: what's left of the move limit, or else of the board.
+pub spec fn Position.moves_left(self) -> Int {
+  if @rules.move_limit is some(limit) {
+    limit - @gold.moves_made - @blue.moves_made
+  } else {
+    @empty.count_ones()
+  }
+}
+
+// What holds of every position that a game can reach: until it's over, there's a move to make, and
+// room for it within the limit.
+pub spec fn Position.is_sound(self) -> Bool {
+  @moves_left() >= 0
+    and (@is_over() or (@can_move(@mover) and (@rules.move_limit is none or @moves_left() > 0)))
+}
+
 pub fn Position.start(game: Rules) -> Position {
+  claim result.rules == game and result.is_sound() and result.moves_left() <= 80
+
+  gold = game.board.starting_pieces(:gold)
+  blue = game.board.starting_pieces(:blue)
   var position = Position {
     rules: game,
-    ground: game.board.ground(),
-    gold: Army { pieces: game.board.starting_pieces(:gold) },
-    blue: Army { pieces: game.board.starting_pieces(:blue) },
+    empty: game.board.ground() & ~(gold | blue),
+    gold: Army { pieces: gold },
+    blue: Army { pieces: blue },
   }
 
   position.begin_turn(:gold)
@@ -41,12 +61,15 @@ pub fn Position.army(self, side: Side) -> Army {
 }
 
 pub fn Position.pieces(self, side: Side) -> Squares { @army(side).pieces }
-pub fn Position.empty(self) -> Squares { @ground & ~(@gold.pieces | @blue.pieces) }
+
+// All but the holes.
+pub fn Position.ground(self) -> Squares { @empty | @gold.pieces | @blue.pieces }
+
 pub fn Position.moves_played(self) -> Int { @gold.moves_made + @blue.moves_made }
 pub fn Position.is_over(self) -> Bool { @outcome is not none }
 
 fn Position.layout(self, side: Side) -> Layout {
-  Layout { side, own: @pieces(side), enemy: @pieces(side.other()), empty: @empty() }
+  Layout { side, own: @pieces(side), enemy: @pieces(side.other()), empty: @empty }
 }
 
 // How many pieces a side has still to add before it may move one.
@@ -59,7 +82,7 @@ fn Position.placements_for(self, side: Side) -> Squares {
   match @rules.turn {
     :place(placing) | :place_or_move(placing, _) =>
       @layout(side).placements(placing, @last_move?.to)
-    :place_then_move(_, _) => if @in_hand(side) > 0 { @empty() } else { 0 }
+    :place_then_move(_, _) => if @in_hand(side) > 0 { @empty } else { 0 }
     :move(_) => 0
   }
 }
@@ -110,22 +133,43 @@ fn Move.vacated(self) -> Squares {
 // allow(slow-guard): checking every move, even in a playout, keeps illegal ones out of any game
 pub fn Position.play(edit self, move: Move) {
   require @allows(move)
+  claim @rules == old @rules and @moves_left() < (old self).moves_left()
+  claim if (old self).is_sound() { @is_sound() }
+
+  @move_pieces(move)
+  @finish_turn()
+}
+
+fn Position.move_pieces(edit self, move: Move) {
+  proved require @rules.capture is :landing or grid.has(@empty, move.to)
+  proved require move.from is none or @rules.turn is not :place(_)
+  claim @rules == old @rules and @moves_left() == (old self).moves_left() - 1
 
   side = @mover
   victims = @victims(move)
-  gained = only(move.to) | (if @rules.capture.removes { 0 } else { victims })
+  (removed, turned) = if @rules.capture.removes { (victims, u64(0)) } else { (u64(0), victims) }
   before = @army(side)
   own = Army {
-    pieces: (before.pieces & ~move.vacated()) | gained,
+    pieces: (before.pieces & ~move.vacated()) | only(move.to) | turned,
     moves_made: before.moves_made + 1,
     captured: before.captured + victims.count_ones(),
   }
 
   enemy = Army { ..@army(side.other()), pieces: @pieces(side.other()) & ~victims }
   (@gold, @blue) = if side is :gold { (own, enemy) } else { (enemy, own) }
-  if @rules.turn.crumbles() { @ground &= ~move.vacated() }
+  freed = removed | (if @rules.turn.crumbles() { 0 } else { move.vacated() })
+  proof if @rules.move_limit is none { grid.one_fewer(@empty, move.to) }
+  @empty = (@empty | freed) & ~only(move.to)
   @last_move = move
+}
 
+// Ends the game if the move that was just made decides it, or else passes the turn on.
+fn Position.finish_turn(edit self) {
+  claim self == Position { ..old self, mover: @mover, outcome: @outcome }
+  claim @is_over() or (@can_move(@mover) and (@rules.move_limit is none or @moves_left() > 0))
+
+  side = @mover
+  own = @army(side)
   if @rules.goal is some(goal)
       and mechanics.meets(goal, @rules.board, side, own.pieces, own.captured) {
     winner = if goal is :avoid_line(_) { side.other() } else { side }
@@ -145,6 +189,9 @@ pub fn Position.after(self, move: Move) -> Position {
 
 // Gives the turn to a side, and applies the rule for having no move.
 fn Position.begin_turn(edit self, side: Side) {
+  claim self == Position { ..old self, mover: @mover, outcome: @outcome }
+  claim @is_over() or @can_move(@mover)
+
   @mover = side
   if @can_move(side) { return }
   match @rules.stuck {

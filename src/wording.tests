@@ -46,7 +46,7 @@ fn mark(side: Side) -> Char {
 fn picture(now: Position) -> Map<Spot, Char> {
   var cells = Map<Spot, Char>()
   grid.for_each(now.rules.board.outline(), square => cells[spot(square)] = '#')
-  grid.for_each(now.ground, square => cells[spot(square)] = '.')
+  grid.for_each(now.ground(), square => cells[spot(square)] = '.')
   for side in Side.all {
     grid.for_each(now.pieces(side), square => cells[spot(square)] = mark(side))
   }

@@ -21,6 +21,11 @@ pub type Inventor {
   proposals: Size = 0,
   rng: Rng,
 }
+  claim if @trial is some(current) { is_new(current.rules, @seen) }
+
+spec fn is_new(game: Rules, seen: [Rules]) -> Bool {
+  every earlier in seen { earlier != game and not earlier.is_same_game(game) }
+}
 
 pub fn Inventor.new(take seen: List<Rules>, effort: Effort, seed: u64) -> Inventor {
   var rng = random.new(seed)
@@ -35,6 +40,12 @@ fn rested_theme(seen: [Rules], edit rng: Rng) -> Theme {
 
 // Does one slice of work, and returns the game once there is one.
 pub fn Inventor.advance(edit self) -> Game? {
+  claim @seen == old @seen
+  claim if result is some(game) { is_new(game.rules, @seen) }
+  claim if result is some(game) {
+    game.report.quick.is_even(3, 5) and game.report.deep.is_even(4, 4)
+  }
+
   var current = @trial.take() else try @next_trial()
   match current.advance() {
     some(:passed(game)) => return game

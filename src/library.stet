@@ -19,6 +19,24 @@ pub NameTaken is Shown {
 }
 
 pub fn Library.apply(edit self, change: Change) {
+  // Nothing is lost but the favorite that was asked to go, and a refused change changes nothing.
+  claim every kept in old @favorites { @favorites.has(kept) or change == :delete(kept) }
+  claim every game in old @seen { @seen.has(game) }
+  claim if fails { self == old self }
+
+  // A change is made, unless it would put a second game under one name.
+  claim fails
+    == (change is :save(new)
+      and not (old @favorites).has(new)
+      and (old @favorites).any(other => other.name == new.name))
+  claim if succeeds {
+    match change {
+      :remember(game) => @seen.has(game)
+      :save(favorite) => @favorites.has(favorite)
+      :delete(favorite) => not @favorites.has(favorite)
+    }
+  }
+
   match change {
     :remember(game) => @seen.push(game)
     :save(favorite) => {

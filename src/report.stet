@@ -65,6 +65,14 @@ pub fn Tally.flaw(self, game: Rules, limits: Limits, doubt: u16) -> Flaw? {
   none
 }
 
+// Whether neither side won more than `wins` games for every 2 of the other's, and at most one game
+// in `one_in` was drawn.
+pub spec fn Tally.is_even(self, wins: Int, one_in: Int) -> Bool {
+  2 * @gold_wins <= wins * @blue_wins
+    and 2 * @blue_wins <= wins * @gold_wins
+    and one_in * @draws <= @gold_wins + @blue_wins + @draws
+}
+
 // The results of games between a thinking player and one who moves at random.
 pub data Skill { games: u16 = 0, thinker_wins: u16 = 0 }
 

@@ -83,8 +83,14 @@ pub type Trial {
   hunt: Hunt,
   rng: Rng,
 }
+  // No stage is left behind unless it was finished, and passed.
+  claim @stage is :quick_play
+    or (@report.quick.games() >= @effort.quick_games and @report.quick.is_even(3, 5))
+  claim @stage is not :deep_play or @report.safe_moves == @effort.horizon
 
 pub fn Trial.new(game: Rules, effort: Effort, seed: u64) -> Trial {
+  claim result.rules == game
+
   Trial {
     rules: game,
     effort,
@@ -118,6 +124,17 @@ pub fn Trial.progress(self, stage: Stage) -> (Size, Size) {
 
 // Does one slice of work, and returns the verdict once there is one.
 pub fn Trial.advance(edit self) -> Verdict? {
+  claim @rules == old @rules and @effort == old @effort
+  claim if result is some(:passed(game)) {
+    game.rules == @rules
+      and game.report == @report
+      and game.report.quick.games() >= @effort.quick_games
+      and game.report.quick.is_even(3, 5)
+      and game.report.deep.games() >= @effort.deep_games
+      and game.report.deep.is_even(4, 4)
+      and game.report.safe_moves == @effort.horizon
+  }
+
   if @stage is :hunt { return :rejected(try @advance_hunt()) }
 
   if not @advance_tables() { return none }
@@ -138,6 +155,8 @@ pub fn Trial.advance(edit self) -> Verdict? {
 }
 
 fn Trial.advance_hunt(edit self) -> Flaw? {
+  proved require @stage is :hunt
+
   match @hunt.advance(hunt_steps_per_slice) {
     some(:forced(_)) => return :forced_win
     some(:not_forced) => {

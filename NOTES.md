@@ -14,3 +14,19 @@
 5. The screen never freezes while a game is invented or the computer thinks.
 6. Taking a move back puts the game exactly as it was before that move.
 7. A game that I saved isn't lost or changed unless I delete it.
+
+## Other rules that a player would notice
+- The player's side is drawn by lot for a new game or a favorite. Gold always moves first.
+- A turn that's skipped for having no move isn't a move, and doesn't count toward a move limit.
+- If one move meets the goal and reaches the move limit, the goal decides.
+- A new game's kind of thinking differs from the last four games', unless 100 candidates in a row
+  fail. Inventing goes on until a game passes, and Esc goes back to the last game.
+- A game counts as seen once it's offered. If that can't be written down, there's a warning, and it
+  counts for this run only.
+- The level starts at Casual in each run. A change takes effect when the computer next starts to think.
+- Once the player has moved, n, r and q ask before abandoning the match. Ctrl-C and choosing a
+  favorite don't.
+- A favorite holds a game's rules and trial results, and not a match in progress.
+- Saving with no name typed uses the game's present name. A name that another game has is refused.
+  Saving a favorite under a second name keeps both.
+- If library.json can't be read, the program says why and exits with 1. It never overwrites that file.

@@ -7,7 +7,7 @@ itself, and then plays it against you, with an opponent that knows no more about
     tmp/main        # or `tmp/main 4`, to repeat the random choices of seed 4
 
 It's best on a terminal of 80 by 24 or more. Inventing a game usually takes a few seconds, and now
-and then half a minute. You can watch the candidates play meanwhile.
+and then most of a minute. You can watch the candidates play meanwhile.
 
 | Key | |
 |-|-|

@@ -92,8 +92,24 @@ pub fn game_of(game: Rules) -> report.Game {
   report.Game {
     rules: game,
     report: report.Report {
-      quick: report.Tally { playouts: 150, gold_wins: 80, blue_wins: 72, draws: 8, moves: 3200 },
-      deep: report.Tally { playouts: 1200, gold_wins: 14, blue_wins: 17, draws: 1, moves: 704 },
+      quick: report.Tally {
+        playouts: 150,
+        gold_wins: 80,
+        blue_wins: 72,
+        draws: 8,
+        moves: 3200,
+        captures: 480,
+        ended_by_goal: 152,
+      },
+      deep: report.Tally {
+        playouts: 1200,
+        gold_wins: 14,
+        blue_wins: 17,
+        draws: 1,
+        moves: 704,
+        captures: 96,
+        ended_by_goal: 31,
+      },
       skill: report.Skill { games: 32, thinker_wins: 31 },
       mirroring: report.Mirroring { games: 64, games_each_way: 16, fewest_losses: 9 },
       safe_moves: 8,

@@ -1,5 +1,6 @@
 import ./board { Board }
-import ./samples { brief, three_in_a_row }
+import ./rules { Movement }
+import ./samples { brief, game_of, three_in_a_row }
 
 fn finish(take trial: Trial) -> Verdict {
   loop {
@@ -8,6 +9,20 @@ fn finish(take trial: Trial) -> Verdict {
 }
 
 fn verdict(game: Rules, effort: Effort = brief) -> Verdict { finish(Trial.new(game, effort, 1)) }
+
+// A trial that begins at this stage, as if the game had passed the earlier ones.
+fn trial_from(stage: Stage, game: Rules, effort: Effort = brief) -> Trial {
+  fresh = Trial.new(game, effort, 1)
+  passed = game_of(game).report
+  var found = fresh.report
+  if Int(stage) > Int(Stage.quick_play) {
+    found.quick = Tally { ..passed.quick, playouts: effort.quick_playouts }
+  }
+
+  if Int(stage) > Int(Stage.mirroring) { found.mirroring = passed.mirroring }
+  if Int(stage) > Int(Stage.skill) { found.skill = passed.skill }
+  Trial { ..fresh, stage, report: found }
+}
 
 const filling = Rules { board: Board { width: 4, height: 4 }, turn: :place(:anywhere) }
 const avoidance = Rules { ..filling, board: Board { width: 5, height: 5 }, goal: :avoid_line(3) }
@@ -24,14 +39,34 @@ test "a game that's over at once is rejected" {
   expect verdict(three_in_a_row) == :rejected(:too_short)
 }
 
+test "a game that looks fair is rejected if thinking doesn't beat random moves" {
+  game = Rules {
+    board: Board { width: 6, height: 4, shape: :no_corners, setup: :home_rows },
+    turn: :move(Movement { gait: :forward }),
+    capture: :leaping,
+    stuck: :wins,
+    move_limit: 26,
+    count: :largest_group,
+    tie: :blue_wins,
+  }
+
+  expect verdict(game) == :rejected(:mostly_luck)
+}
+
+test "against random moves, the thinker plays each side equally and only its own wins count" {
+  // The board always fills after 16 moves, so the rule for having no move picks the winner.
+  var trial = trial_from(:skill, Rules { ..filling, stuck: each(:loses, :wins) })
+  while trial.advance() is none {}
+  expect trial.report.skill == report.Skill { games: 16, thinker_wins: 8 }
+}
+
 test "a forced win is rejected, even if self-play didn't show it" {
-  expect finish(Trial { ..Trial.new(three_in_a_row, brief, 1), stage: :hunt })
-    == :rejected(:forced_win)
+  expect finish(trial_from(:hunt, three_in_a_row)) == :rejected(:forced_win)
 }
 
 test "a game is rejected if the search for a forced win can't be finished" {
-  trial = Trial.new(avoidance, Effort { horizon: 12, max_positions: 1000 }, 1)
-  expect finish(Trial { ..trial, stage: :hunt }) == :rejected(:too_wide)
+  effort = Effort { horizon: 12, max_positions: 1000 }
+  expect finish(trial_from(:hunt, avoidance, effort)) == :rejected(:too_wide)
 }
 
 test "a fair game passes, with a report of all that was played" {

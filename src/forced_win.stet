@@ -28,8 +28,8 @@ fn Fork.next_move(edit self) -> Move? {
 }
 
 pub type Hunt {
-  start: Position,
-  horizon: Size,
+  pub readonly start: Position,
+  pub readonly horizon: Size,
   hunter: Side = :gold,  // whose win is being looked for
   line: List<Fork> = [],
   pub readonly positions: Size = 0,

@@ -42,6 +42,11 @@ pub fn Tally.games(self) -> Int { @decided() + @draws }
 pub fn Tally.average_moves(self) -> Int { @moves / @games() }
 
 pub fn Tally.add(edit self, end: Position) {
+  // A game is counted once, under its own result.
+  claim @gold_wins == old @gold_wins + if end.outcome?.winner == :gold { 1 } else { 0 }
+  claim @blue_wins == old @blue_wins + if end.outcome?.winner == :blue { 1 } else { 0 }
+  claim @games() == (old self).games() + 1 and @playouts == old @playouts
+
   outcome = end.outcome else panic("only a finished game is counted")
   match outcome.winner {
     some(:gold) => @gold_wins += 1
@@ -71,6 +76,15 @@ pub spec fn Tally.is_even(self, wins: Int, one_in: Int) -> Bool {
   2 * @gold_wins <= wins * @blue_wins
     and 2 * @blue_wins <= wins * @gold_wins
     and one_in * @draws <= @gold_wins + @blue_wins + @draws
+}
+
+// Whether the games averaged 12 moves, and a capture if the rules have those, and whether the goal
+// decided half of them if there is one.
+pub spec fn Tally.is_lively(self, game: Rules) -> Bool {
+  played = @gold_wins + @blue_wins + @draws
+  @moves >= 12 * played
+    and (game.capture is :peaceful or @captures >= played)
+    and (game.goal is none or 2 * @ended_by_goal >= played)
 }
 
 // The results of games between a thinking player and one who moves at random.

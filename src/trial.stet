@@ -46,6 +46,8 @@ data Table { now: Position, playouts: Size, pairing: Pairing, search: Search? = 
 
 // Plays one move, or thinks about it for one slice.
 fn Table.advance(edit self) {
+  claim @now.rules == old @now.rules and @playouts == old @playouts
+
   if @now.is_over() { return }
   if @move_without_thought() is some(move) { return @now.play(move) }
 
@@ -76,7 +78,7 @@ fn Table.has_thinker_won(self) -> Bool {
 
 pub type Trial {
   pub readonly rules: Rules,
-  effort: Effort,
+  pub readonly effort: Effort,
   pub readonly stage: Stage = :quick_play,
   pub readonly report: Report,
   tables: List<Table> = [],
@@ -84,12 +86,53 @@ pub type Trial {
   rng: Rng,
 }
   // No stage is left behind unless it was finished, and passed.
-  claim @stage is :quick_play
-    or (@report.quick.games() >= @effort.quick_games and @report.quick.is_even(3, 5))
-  claim @stage is not :deep_play or @report.safe_moves == @effort.horizon
+  claim every earlier: Stage {
+    if Int(earlier) < Int(@stage) { has_passed(earlier, @rules, @report, @effort) }
+  }
+
+  // The results are this game's own, at the effort that the report states.
+  claim @hunt.start == Position.start(@rules) and @hunt.horizon == @effort.horizon
+  claim @report.quick.playouts == @effort.quick_playouts
+  claim @report.deep.playouts >= @effort.deep_playouts
+  claim every each in @tables {
+    each.now.rules == @rules
+      and each.playouts
+        == if @stage is :deep_play { @report.deep.playouts } else { @report.quick.playouts }
+  }
+
+  claim if @stage is :hunt { @tables.is_empty() }
+
+  // A copycat has to lose 2 games of each round, so a larger round would make that easier.
+  claim @tables.size <= 16 and @report.mirroring.games_each_way <= 16
+
+// What a report shows of a stage that was finished and passed. The limits are README.md's, and are
+// written out so that a change to the code's constants doesn't change them too.
+pub spec fn has_passed(stage: Stage, game: Rules, found: Report, effort: Effort) -> Bool {
+  match stage {
+    :quick_play => found.quick.games() >= effort.quick_games
+      and found.quick.playouts >= effort.quick_playouts
+      and found.quick.is_even(3, 5)
+      and found.quick.is_lively(game)
+    :mirroring => found.mirroring.games >= 64
+      and found.mirroring.games_each_way <= 16
+      and found.mirroring.fewest_losses is some(losses)
+      and losses >= 2
+    :skill => found.skill.games >= effort.skill_games
+      and 5 * found.skill.thinker_wins >= 4 * found.skill.games
+    :hunt => found.safe_moves == effort.horizon
+    :deep_play => found.deep.games() >= effort.deep_games
+      and found.deep.playouts >= effort.deep_playouts
+      and found.deep.is_even(4, 4)
+      and found.deep.is_lively(game)
+  }
+}
+
+pub spec fn passed_whole_trial(game: Game, effort: Effort) -> Bool {
+  every stage: Stage { has_passed(stage, game.rules, game.report, effort) }
+}
 
 pub fn Trial.new(game: Rules, effort: Effort, seed: u64) -> Trial {
-  claim result.rules == game
+  claim result.rules == game and result.effort == effort
 
   Trial {
     rules: game,
@@ -126,13 +169,7 @@ pub fn Trial.progress(self, stage: Stage) -> (Size, Size) {
 pub fn Trial.advance(edit self) -> Verdict? {
   claim @rules == old @rules and @effort == old @effort
   claim if result is some(:passed(game)) {
-    game.rules == @rules
-      and game.report == @report
-      and game.report.quick.games() >= @effort.quick_games
-      and game.report.quick.is_even(3, 5)
-      and game.report.deep.games() >= @effort.deep_games
-      and game.report.deep.is_even(4, 4)
-      and game.report.safe_moves == @effort.horizon
+    game.rules == @rules and game.report == @report and passed_whole_trial(game, @effort)
   }
 
   if @stage is :hunt { return :rejected(try @advance_hunt()) }
@@ -181,6 +218,9 @@ fn deep_playouts(effort: Effort, quick: Tally) -> u32 {
 // Returns true when a round of games has ended, and been counted. Counting whole rounds keeps the
 // early results from leaning toward short games.
 fn Trial.advance_tables(edit self) -> Bool {
+  proved require @stage is not :hunt
+  claim if result { @tables.is_empty() }
+
   if @tables.is_empty() { @start_round() }
   @tables.parallel_each((_, edit each) => each.advance())
   if not @tables.all(each => each.now.is_over()) { return false }
@@ -203,6 +243,8 @@ fn Trial.advance_tables(edit self) -> Bool {
 }
 
 fn Trial.start_round(edit self) {
+  proved require @stage is not :hunt and @tables.is_empty()
+
   (done, total) = @progress(@stage)
   for index in done..min(done + tables_at_once, total) {
     @tables.push(Table {

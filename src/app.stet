@@ -29,11 +29,15 @@ pub type App {
   pub notice: Text = "",
   shelf: Shelf,
   unrecorded: List<Rules> = [],  // games that were given, but couldn't be noted on the shelf
-  effort: Effort,
+  pub readonly effort: Effort,
   rng: Rng,
 }
+  claim if @inventor is some(busy) { busy.effort == @effort }
+  claim every method { @effort == old @effort }
 
 pub fn App.new(take shelf: Shelf, effort: Effort, seed: u64) -> App {
+  claim result.effort == effort
+
   var app = App { shelf, effort, rng: random.new(seed) }
   app.start_inventing()
   app
@@ -65,6 +69,8 @@ pub fn App.work(edit self) {
 }
 
 fn App.offer(edit self, game: Game) {
+  claim @sitting is some(current) and current.game == game
+
   @sit_down(recipes.suggest_name(recipes.theme_of(game.rules), edit @rng), game)
   @notice = "This game is new. Press t to see how it was tested."
   @shelf.change(:remember(game.rules)) catch e {

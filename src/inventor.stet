@@ -14,20 +14,26 @@ const candidates_per_theme = 100
 
 pub type Inventor {
   pub readonly seen: List<Rules>,  // what the player has been given, oldest first
-  effort: Effort,
+  pub readonly effort: Effort,
   pub readonly theme: Theme,
   pub readonly trial: Trial? = none,
   pub readonly rejections: List<Flaw> = [],
   proposals: Size = 0,
   rng: Rng,
 }
-  claim if @trial is some(current) { is_new(current.rules, @seen) }
+  claim if @trial is some(current) { is_new(current.rules, @seen) and current.effort == @effort }
 
-spec fn is_new(game: Rules, seen: [Rules]) -> Bool {
-  every earlier in seen { earlier != game and not earlier.is_same_game(game) }
+// This spells out what `is_same_game` compares, so that a slip there can't change the claims too.
+pub spec fn is_new(game: Rules, seen: [Rules]) -> Bool {
+  every earlier in seen {
+    (earlier.board, earlier.turn, earlier.capture, earlier.goal)
+      != (game.board, game.turn, game.capture, game.goal)
+  }
 }
 
 pub fn Inventor.new(take seen: List<Rules>, effort: Effort, seed: u64) -> Inventor {
+  claim result.seen == seen and result.effort == effort
+
   var rng = random.new(seed)
   theme = rested_theme(seen, edit rng)
   Inventor { seen, effort, theme, rng }
@@ -40,11 +46,9 @@ fn rested_theme(seen: [Rules], edit rng: Rng) -> Theme {
 
 // Does one slice of work, and returns the game once there is one.
 pub fn Inventor.advance(edit self) -> Game? {
-  claim @seen == old @seen
+  claim @seen == old @seen and @effort == old @effort
   claim if result is some(game) { is_new(game.rules, @seen) }
-  claim if result is some(game) {
-    game.report.quick.is_even(3, 5) and game.report.deep.is_even(4, 4)
-  }
+  claim if result is some(game) { trial.passed_whole_trial(game, @effort) }
 
   var current = @trial.take() else try @next_trial()
   match current.advance() {

@@ -12,6 +12,21 @@ import ./shelf { Shelf }
 import ./trial { Effort }
 import ./view
 
+// The program runs the trial that README.md describes, or a harder one.
+claim before App.new(_, effort, _) {
+  effort.quick_games >= 160
+    and effort.quick_playouts >= 150
+    and effort.deep_games >= 32
+    and effort.deep_playouts >= 1200
+    and effort.skill_games >= 32
+    and effort.horizon >= 8
+}
+
+// A game only comes to the table if its own report shows that it passed, or if it's a favorite.
+claim before App.sit_down(state, _, game) {
+  trial.passed_whole_trial(game, state.effort) or state.favorites().any(saved => saved.game == game)
+}
+
 // Invents a new board game for every match, and plays it against you.
 data Options {
   seed: u64?,  // make the same random choices as another run with this seed

@@ -11,7 +11,7 @@ import ./rules { Rules }
 import ./shelf { Shelf }
 import ./trial { Effort }
 
-pub data Sitting { name: Text, game: Game, bout: Contest }
+pub data Sitting { name: Text, bout: Contest }
 
 // What's asked before a match is abandoned.
 pub type Departure = new_game | rematch | quit
@@ -69,8 +69,6 @@ pub fn App.work(edit self) {
 }
 
 fn App.offer(edit self, game: Game) {
-  claim @sitting is some(current) and current.game == game
-
   @sit_down(recipes.suggest_name(recipes.theme_of(game.rules), edit @rng), game)
   @notice = "This game is new. Press t to see how it was tested."
   @shelf.change(:remember(game.rules)) catch e {
@@ -81,8 +79,10 @@ fn App.offer(edit self, game: Game) {
 
 // Starts a match, on a side that's chosen by lot.
 pub fn App.sit_down(edit self, name: Str, game: Game) {
+  claim @sitting?.bout.game == game
+
   player = recipes.pick(edit @rng, Side.all)
-  @sitting = Sitting { name, game, bout: Contest.new(game.rules, player, @rng.next()) }
+  @sitting = Sitting { name, bout: Contest.new(game, player, @rng.next()) }
   @inventor = none
 }
 
@@ -94,8 +94,10 @@ pub fn App.is_mid_match(self) -> Bool {
 
 // Starts the same game again, with the sides swapped.
 pub fn App.rematch(edit self) {
+  claim @sitting?.bout.game == old @sitting?.bout.game
+
   if edit @sitting is some(current) {
-    current.bout = Contest.new(current.game.rules, current.bout.player.other(), @rng.next())
+    current.bout = Contest.new(current.bout.game, current.bout.player.other(), @rng.next())
   }
 }
 
@@ -108,7 +110,7 @@ pub fn App.save_as(edit self, typed: Str) {
   edit current = @sitting else panic("there's no game to save")
   trimmed = unicode.trim(typed)
   name: Text = if trimmed.is_empty() { current.name } else { trimmed }
-  @shelf.change(:save(Favorite { name, game: current.game }))
+  @shelf.change(:save(Favorite { name, game: current.bout.game }))
   @notice = "Saved as {name}."
   current.name = name
 }

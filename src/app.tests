@@ -7,7 +7,7 @@ fn launch() -> App { App.new(Shelf.open("games"), brief, 1) }
 
 fn App.invented(edit self) -> Rules {
   while @inventor is not none { @work() }
-  @sitting?.game.rules else panic("there's no game")
+  @sitting?.bout.game.rules else panic("there's no game")
 }
 
 test "a later run isn't given the same game, even from the same seed" {
@@ -23,7 +23,7 @@ test "on a full disk, play goes on with a warning and the game still counts as s
   var state = launch()
   Fs.free_bytes = 0
   state.offer(game_of(race))
-  expect state.sitting?.game.rules == race and state.notice.contains("Can't note")
+  expect state.sitting?.bout.game.rules == race and state.notice.contains("Can't note")
   state.start_inventing()
   expect state.inventor?.seen == [race]
 }

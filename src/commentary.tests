@@ -30,7 +30,8 @@ test "a move's captures are counted" {
 }
 
 test "a skipped turn is announced" {
-  var bout = Contest.new(Rules { ..spreading, stuck: :skips, count: :pieces }, :blue, 1)
+  var bout =
+    Contest.new(samples.game_of(Rules { ..spreading, stuck: :skips, count: :pieces }), :blue, 1)
   expect last_event(bout) == "You are Blue."
   while not last_event(bout).contains("has no move, and is skipped.") and not bout.now().is_over() {
     bout.think(:strong)

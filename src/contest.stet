@@ -4,7 +4,7 @@ import ./board { Side }
 import ./grid { Square, Squares }
 import ./history { History }
 import ./position { Move, Position }
-import ./rules { Rules }
+import ./report { Game }
 import ./search { Search }
 
 pub table Level | title: Str | playouts: Size {
@@ -31,6 +31,7 @@ pub table Refusal | text: Str {
 type Computer = waiting | thinking(Search) | ready(Move)
 
 pub type Contest {
+  pub readonly game: Game,
   pub readonly course: History,
   pub readonly player: Side,
   pub readonly cursor: Square,
@@ -38,10 +39,16 @@ pub type Contest {
   computer: Computer = :waiting,
   rng: Rng,
 }
+  // The rules that are played are those that the trial results are about.
+  claim @course.now.rules == @game.rules
+  claim every method { @game == old @game and @player == old @player }
 
-pub fn Contest.new(game: Rules, player: Side, seed: u64) -> Contest {
-  cursor = grid.square_at(game.board.width / 2, game.board.height / 2)
-  Contest { course: History.new(game), player, cursor, rng: random.new(seed) }
+pub fn Contest.new(game: Game, player: Side, seed: u64) -> Contest {
+  claim result.game == game
+
+  field = game.rules.board
+  cursor = grid.square_at(field.width / 2, field.height / 2)
+  Contest { game, course: History.new(game.rules), player, cursor, rng: random.new(seed) }
 }
 
 pub fn Contest.now(self) -> read Position { @course.now }
@@ -99,6 +106,12 @@ pub fn Contest.choose(edit self) {
 pub fn Contest.put_down(edit self) { @picked = none }
 
 pub fn Contest.take_back(edit self) {
+  // It's the player's last move that's taken back, and the computer forgets its reply.
+  claim fails == not (old @course).past.any(earlier => earlier.mover == @player)
+  claim if succeeds {
+    @course.is_before_last_move(old @course, @player) and @computer is :waiting
+  }
+
   if not @course.take_back(@player) { fail Refusal.no_move_yet }
   @picked = none
   @computer = :waiting

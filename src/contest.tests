@@ -1,4 +1,4 @@
-import ./samples { race, square }
+import ./samples { game_of, race, square }
 
 fn Contest.choose_at(edit self, name: Str) {
   @cursor = square(name)
@@ -11,7 +11,7 @@ fn Contest.reply(edit self) {
 }
 
 test "a piece is picked, shows its moves and is played" {
-  var bout = Contest.new(race, :gold, 1)
+  var bout = Contest.new(game_of(race), :gold, 1)
   expect bout.targets() == 0
   bout.choose_at("a2")
   expect grid.list(bout.targets()) == [square("a3"), square("b3")]
@@ -22,7 +22,7 @@ test "a piece is picked, shows its moves and is played" {
 }
 
 test "only a piece of the player's that can move is picked" {
-  var bout = Contest.new(race, :gold, 1)
+  var bout = Contest.new(game_of(race), :gold, 1)
   expect bout.choose_at("a1") fails Refusal.blocked_piece
   expect bout.choose_at("a5") fails Refusal.nothing_here
   bout.choose_at("a2")
@@ -31,7 +31,7 @@ test "only a piece of the player's that can move is picked" {
 }
 
 test "the cursor stays on the board, and jumps between choices" {
-  var bout = Contest.new(race, :gold, 1)
+  var bout = Contest.new(game_of(race), :gold, 1)
   for _ in 0..9 { bout.move_cursor(:right) }
   expect bout.cursor == square("e4")
   bout.jump_cursor()
@@ -44,7 +44,7 @@ test "the cursor stays on the board, and jumps between choices" {
 }
 
 test "a move that's taken back gets no reply, however far the computer had got" {
-  var bout = Contest.new(race, :gold, 1)
+  var bout = Contest.new(game_of(race), :gold, 1)
   bout.choose_at("a2")
   bout.choose_at("a3")
   bout.think(each(Level.novice, :master))
@@ -55,14 +55,14 @@ test "a move that's taken back gets no reply, however far the computer had got" 
 }
 
 test "the computer thinks a slice at a time, and opens if the player is Blue" {
-  var bout = Contest.new(race, :blue, 1)
+  var bout = Contest.new(game_of(race), :blue, 1)
   bout.think(:master)
   expect bout.needs_thought() and bout.playouts_so_far() == playouts_per_slice
 }
 
 test "jumping and choosing finishes a match of any game" (seed: u64, player: Side) {
   var rng = random.new(seed)
-  var bout = Contest.new(samples.any_rules(edit rng), player, seed)
+  var bout = Contest.new(game_of(samples.any_rules(edit rng)), player, seed)
   while not bout.now().is_over() {
     if bout.is_players_turn() {
       bout.jump_cursor()

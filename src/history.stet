@@ -11,6 +11,9 @@ pub type History { pub readonly past: List<Position> = [], pub readonly now: Pos
   }
   claim @past.size <= 80
 
+  // The rules never change during a match.
+  claim every earlier in @past { earlier.rules == @now.rules }
+
 pub fn History.new(game: Rules) -> History { History { now: Position.start(game) } }
 
 // Returns false, and changes nothing, if the move isn't legal.
@@ -24,16 +27,19 @@ pub fn History.play(edit self, move: Move) -> Bool {
   true
 }
 
+// Whether this is exactly how `longer` stood just before the last move that `side` made in it.
+pub spec fn History.is_before_last_move(self, longer: History, side: Side) -> Bool {
+  @past.size < longer.past.size
+    and @past + [@now] == longer.past[..@past.size + 1]
+    and @now.mover == side
+    and every later in @past.size + 1..longer.past.size { longer.past[later].mover != side }
+}
+
 // Goes back to just before this side's last move. Returns false if it hasn't made one.
 pub fn History.take_back(edit self, side: Side) -> Bool {
   claim result == (old @past).any(earlier => earlier.mover == side)
   claim if not result { self == old self }
-  claim if result {
-    @past.size < (old @past).size
-      and @past + [@now] == (old @past)[..@past.size + 1]
-      and @now.mover == side
-      and every later in @past.size + 1..(old @past).size { (old @past)[later].mover != side }
-  }
+  claim if result { @is_before_last_move(old self, side) }
 
   at = @past.find_last_where(earlier => earlier.mover == side) else return false
   @now = @past[at]

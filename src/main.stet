@@ -8,6 +8,7 @@ import settings
 import terminal
 import extra/term_ui as ui
 import ./app { App }
+import ./contest
 import ./shelf { Shelf }
 import ./trial { Effort }
 import ./view
@@ -26,6 +27,8 @@ claim before App.new(_, effort, _) {
 claim before App.sit_down(state, _, game) {
   trial.passed_whole_trial(game, state.effort) or state.favorites().any(saved => saved.game == game)
 }
+
+claim never uses contest.Contest.new except [App.sit_down, App.rematch]
 
 // Invents a new board game for every match, and plays it against you.
 data Options {

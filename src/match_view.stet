@@ -26,7 +26,10 @@ pub fn show(current: Sitting, level: Level, notice: Str) {
     ui.styled_text(
       runs: [
         Run { text: current.name, style: heading },
-        Run { text: " · a game of {recipes.theme_of(current.game.rules).title}", style: muted },
+        Run {
+          text: " · a game of {recipes.theme_of(current.bout.game.rules).title}",
+          style: muted,
+        },
       ],
       wraps: false,
       width: :fill,

@@ -66,7 +66,7 @@ fn show_match(edit state: App) {
 fn show_trial_results(edit state: App) {
   current = state.sitting else panic("results are only opened from a match")
   ui.dialog("trial", "How {current.name} was tested", width: :fixed(72), gap: 1, () => {
-    trial_view.show_report(current.game.report)
+    trial_view.show_report(current.bout.game.report)
     key_row([("Esc", "close")])
     if ui.is_pressed(:escape) or ui.is_pressed(:char('t')) { state.close_dialog() }
   })

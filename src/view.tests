@@ -126,7 +126,7 @@ test "a game is named, saved and played again in a later run" {
   var second = Rig.new()
   expect second.press("f").contains("far row")
   expect second.press("\r").contains("quick run · a game of racing")
-  expect second.state.sitting?.game == game_of(race) and second.state.inventor is none
+  expect second.state.sitting?.bout.game == game_of(race) and second.state.inventor is none
 }
 
 test "a name that's taken is refused, and can be mended" {

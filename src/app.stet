@@ -44,7 +44,14 @@ pub fn App.new(take shelf: Shelf, effort: Effort, seed: u64) -> App {
 }
 
 pub fn App.start_inventing(edit self) {
-  @inventor = Inventor.new(@shelf.contents.seen + @unrecorded, @effort, @rng.next())
+  claim @inventor is some(busy)
+    and (every game in @shelf.contents.seen { busy.seen.has(game) })
+    and (every game in @unrecorded { busy.seen.has(game) })
+    and (every saved in @shelf.contents.favorites { busy.seen.has(saved.game.rules) })
+
+  // A favorite is missing from the seen games if the disk refused to note it when it was offered.
+  favorites = @favorites().map(saved => saved.game.rules)
+  @inventor = Inventor.new(favorites + @shelf.contents.seen + @unrecorded, @effort, @rng.next())
 }
 
 // Goes back to the match that was left, if there is one.
@@ -69,12 +76,23 @@ pub fn App.work(edit self) {
 }
 
 fn App.offer(edit self, game: Game) {
-  @sit_down(recipes.suggest_name(recipes.theme_of(game.rules), edit @rng), game)
-  @notice = "This game is new. Press t to see how it was tested."
-  @shelf.change(:remember(game.rules)) catch e {
+  claim @shelf.contents.seen.has(game.rules) or @unrecorded.has(game.rules)
+
+  var notice = "This game is new. Press t to see how it was tested."
+  {
+    @shelf.change(:remember(game.rules))
+
+    // Another copy of the program may have given this game while this one was inventing it.
+    if @shelf.contents.seen.count(given => given.is_same_game(game.rules)) > 1 {
+      return @start_inventing()
+    }
+  } catch e {
     @unrecorded.push(game.rules)
-    @notice = "Can't note that you've seen this game: {e}"
+    notice = "Can't note that you've seen this game: {e}"
   }
+
+  @sit_down(recipes.suggest_name(recipes.theme_of(game.rules), edit @rng), game)
+  @notice = notice
 }
 
 // Starts a match, on a side that's chosen by lot.

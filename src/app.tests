@@ -1,4 +1,5 @@
 import system { FakeDisk }
+import tasks
 import ./samples { brief, game_of, race }
 
 with Fs, Disk, FileInfo, FileControl = FakeDisk.new()
@@ -26,4 +27,25 @@ test "on a full disk, play goes on with a warning and the game still counts as s
   expect state.sitting?.bout.game.rules == race and state.notice.contains("Can't note")
   state.start_inventing()
   expect state.inventor?.seen == [race]
+}
+
+test "of several copies that invent the same game at once, one offers it and the rest go on" {
+  offers = simulate(only: [], () => tasks.map([40, 50, 60], move_limit => {
+    var state = launch()
+    state.offer(game_of(Rules { ..race, move_limit }))
+    expect (state.sitting is none) == (state.inventor is not none)
+    state.sitting is not none
+  }))
+
+  expect offers.count(was_offered => was_offered) == 1
+}
+
+test "a favorite isn't offered as new, even if it couldn't be noted as seen" {
+  var first_run = launch()
+  room = Fs.free_bytes
+  Fs.free_bytes = 0
+  first_run.offer(game_of(race))
+  Fs.free_bytes = room
+  first_run.save_as("Keeper")
+  expect launch().inventor?.seen == [race]
 }

@@ -21,6 +21,8 @@ pub fn Shelf.open(folder: Path) -> Shelf {
 
 // Makes a change to what the file holds now. A file that can't be understood is left alone.
 pub fn Shelf.change(edit self, change: Change) {
+  claim if succeeds and change is :remember(game) { @contents.seen.has(game) }
+
   var latest = Library {}
   io.make_private_folders(@folder)
   io.update(file_in(@folder), wait: longest_wait, f: saved => {

@@ -6,16 +6,73 @@ import ./position { Move, Position }
 
 pub type Finding = forced(Side) | not_forced
 
+// Whether a side can make sure of winning within this many moves, whatever the other side plays.
+pub spec fn can_force_win(now: Position, side: Side, moves: Int) -> Bool {
+  decreases moves
+
+  if now.outcome is some(outcome) { return outcome.winner == side }
+  if moves <= 0 { return false }
+  if now.mover == side {
+    any move: Move {
+      now.allows(move) and can_force_win(now.after(move), side, moves - 1)
+    }
+  } else {
+    every move: Move {
+      if now.allows(move) { can_force_win(now.after(move), side, moves - 1) }
+    }
+  }
+}
+
 // A position on the line that's being tried, and its moves that haven't been: `targets` for the
 // piece on `from`, and then all those of `pieces`.
 data Fork { now: Position, from: Square? = none, targets: Squares, pieces: Squares }
 
+spec fn Fork.is_untried(self, move: Move) -> Bool {
+  (move.from == @from and grid.has(@targets, move.to))
+    or (move.from is some(piece) and grid.has(@pieces, piece) and @now.allows(move))
+}
+
+// Whether an untried move gets the side to move what it wants: a win if that's the hunter, and
+// otherwise an escape.
+spec fn Fork.has_good_move(self, hunter: Side, moves: Int) -> Bool {
+  any move: Move {
+    @is_untried(move)
+      and can_force_win(@now.after(move), hunter, moves - 1) == (@now.mover == hunter)
+  }
+}
+
+// Whether the hunter can force a win from the start of a line, given whether it can after the move
+// that's being tried at the end.
+spec fn wins_from_start(line: [Fork], hunter: Side, horizon: Int, wins_at_end: Bool) -> Bool {
+  last = line.last() else return wins_at_end
+  wanted = last.now.mover == hunter
+  is_had = wins_at_end == wanted or last.has_good_move(hunter, horizon - (line.size - 1))
+  wins_from_start(line[..line.size - 1], hunter, horizon, is_had == wanted)
+}
+
 fn Fork.new(now: Position) -> Fork {
+  claim result.now == now
+  claim every move: Move { result.is_untried(move) == now.allows(move) } by {
+    if now.allows(move) { position.only_mobile_pieces_move(now, move) }
+  }
+
   Fork { now, targets: now.targets(none), pieces: now.mobile_pieces() }
 }
 
 fn Fork.next_move(edit self) -> Move? {
+  claim @now == old @now
+  claim every move: Move {
+    (old self).is_untried(move) == (@is_untried(move) or result == move)
+  }
+
+  claim if result is none {
+    every move: Move { not @is_untried(move) }
+  }
+
   while @targets == 0 {
+    invariant @now == old @now
+    invariant every move: Move { @is_untried(move) == (old self).is_untried(move) }
+
     if @pieces == 0 { return none }
     @from = grid.lowest(@pieces)
     @pieces = grid.without_lowest(@pieces)
@@ -35,12 +92,36 @@ pub type Hunt {
   pub readonly positions: Size = 0,
 }
 
+// Whether nothing that the hunt has left behind could change its answer.
+pub spec fn Hunt.is_sound(self) -> Bool {
+  @line.size <= @horizon
+    and (@hunter is :gold or not can_force_win(@start, :gold, @horizon))
+    and if @line.last() is some(last) {
+      @answer() == wins_from_start(@line, @hunter, @horizon, last.now.mover != @hunter)
+    }
+}
+
+spec fn Hunt.answer(self) -> Bool { can_force_win(@start, @hunter, @horizon) }
+
 // `horizon` counts the moves of both sides.
-pub fn Hunt.new(start: Position, horizon: Size) -> Hunt { Hunt { start, horizon } }
+pub fn Hunt.new(start: Position, horizon: Size) -> Hunt {
+  claim result.is_sound()
+
+  Hunt { start, horizon }
+}
 
 // Takes up to this many more steps, and returns the finding once there is one.
 pub fn Hunt.advance(edit self, steps: Size) -> Finding? {
+  proved require @is_sound()
+  claim @is_sound() and @start == old @start and @horizon == old @horizon
+  claim if result is some(:forced(side)) { can_force_win(@start, side, @horizon) }
+  claim if result is some(:not_forced) {
+    not can_force_win(@start, :gold, @horizon) and not can_force_win(@start, :blue, @horizon)
+  }
+
   for _ in 0..steps {
+    invariant @is_sound() and @start == old @start and @horizon == old @horizon
+
     hunter_wins = @step() else continue
     if hunter_wins { return :forced(@hunter) }
     if @hunter is :blue { return :not_forced }
@@ -52,6 +133,10 @@ pub fn Hunt.advance(edit self, steps: Size) -> Finding? {
 
 // Visits one position. Returns whether the hunter wins from the start, once that's known.
 fn Hunt.step(edit self) -> Bool? {
+  proved require @is_sound()
+  claim @is_sound() and @hunter == old @hunter
+  claim if result is some(hunter_wins) { hunter_wins == @answer() and @line.is_empty() }
+
   var next = copy @start
   if not @line.is_empty() {
     edit fork = @line[@line.size - 1]
@@ -65,6 +150,12 @@ fn Hunt.step(edit self) -> Bool? {
     next = fork.now.after(move)
   }
 
+  prove @answer() == wins_from_start(
+    @line,
+    @hunter,
+    @horizon,
+    can_force_win(next, @hunter, @horizon - @line.size),
+  )
   @positions += 1
   if next.outcome is some(outcome) { return @unwind(outcome.winner == @hunter) }
   if @line.size == @horizon { return @unwind(false) }
@@ -74,7 +165,16 @@ fn Hunt.step(edit self) -> Bool? {
 
 // Passes a result up the line, for as long as it's what the side with the choice wanted.
 fn Hunt.unwind(edit self, hunter_wins: Bool) -> Bool? {
+  proved require @line.size <= @horizon
+    and (@hunter is :gold or not can_force_win(@start, :gold, @horizon))
+  proved require @answer() == wins_from_start(@line, @hunter, @horizon, hunter_wins)
+  claim @is_sound() and @hunter == old @hunter
+  claim if result is some(found) { found == @answer() and @line.is_empty() }
+
   while not @line.is_empty() {
+    invariant @line.size <= @horizon
+      and @answer() == wins_from_start(@line, @hunter, @horizon, hunter_wins)
+
     if (@line[@line.size - 1].now.mover == @hunter) != hunter_wins { return none }
     _ = @line.pop()
   }

@@ -36,6 +36,7 @@ fn all_above(squares: Squares) -> Squares {
 // Where any of these pieces may move to.
 pub fn Layout.destinations(self, pieces: Squares, gait: Gait, capture: Capture) -> Squares {
   claim capture is :landing or (result & ~@empty) == 0
+  claim if pieces == 0 { result == 0 }
 
   open = if capture is :landing { @empty | @enemy } else { @empty }
   reached = match gait {
@@ -62,6 +63,8 @@ fn Layout.directions(self, gait: Gait) -> [Direction] {
 }
 
 inline fn union(directions: [Direction], squares_for: fn(Direction) -> Squares) -> Squares {
+  claim if every direction in directions { squares_for(direction) == 0 } { result == 0 }
+
   var squares: Squares = 0
   for direction in directions { squares |= squares_for(direction) }
   squares
@@ -69,6 +72,8 @@ inline fn union(directions: [Direction], squares_for: fn(Direction) -> Squares) 
 
 // The unbroken run of `through` that starts one step from `from`.
 fn run(from: Squares, direction: Direction, through: Squares) -> Squares {
+  claim if from == 0 { result == 0 }
+
   var found: Squares = 0, front = from
   for _ in 1..grid.max_extent {
     front = shift(front, direction) & through

@@ -3,7 +3,7 @@
 import random { Rng }
 import ./board { Side }
 import ./copycat { Copycat }
-import ./forced_win { Hunt }
+import ./forced_win { Hunt, can_force_win }
 import ./position { Move, Position }
 import ./report { Flaw, Game, Report, Tally }
 import ./rules { Rules }
@@ -92,6 +92,7 @@ pub type Trial {
 
   // The results are this game's own, at the effort that the report states.
   claim @hunt.start == Position.start(@rules) and @hunt.horizon == @effort.horizon
+  claim @hunt.is_sound()
   claim @report.quick.playouts == @effort.quick_playouts
   claim @report.deep.playouts >= @effort.deep_playouts
   claim every each in @tables {
@@ -120,6 +121,8 @@ pub spec fn has_passed(stage: Stage, game: Rules, found: Report, effort: Effort)
     :skill => found.skill.games >= effort.skill_games
       and 5 * found.skill.thinker_wins >= 4 * found.skill.games
     :hunt => found.safe_moves == effort.horizon
+      and not can_force_win(Position.start(game), :gold, effort.horizon)
+      and not can_force_win(Position.start(game), :blue, effort.horizon)
     :deep_play => found.deep.games() >= effort.deep_games
       and found.deep.playouts >= effort.deep_playouts
       and found.deep.is_even(4, 4)

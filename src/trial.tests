@@ -64,6 +64,20 @@ test "a forced win is rejected, even if self-play didn't show it" {
   expect finish(trial_from(:hunt, three_in_a_row)) == :rejected(:forced_win)
 }
 
+test "at full effort, a forced win is found in a game that passes all the earlier stages" {
+  set_time_limit(120s)
+  game = Rules {
+    board: Board { width: 6, height: 6, setup: :corners },
+    turn: :place_or_move(:touching_own, Movement { gait: :glide }),
+    goal: :connect,
+    move_limit: 50,
+    count: :largest_group,
+    tie: :blue_wins,
+  }
+
+  expect verdict(game, Effort {}) == :rejected(:forced_win)
+}
+
 test "a game is rejected if the search for a forced win can't be finished" {
   effort = Effort { horizon: 12, max_positions: 1000 }
   expect finish(trial_from(:hunt, avoidance, effort)) == :rejected(:too_wide)

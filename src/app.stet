@@ -128,6 +128,8 @@ pub fn App.save_as(edit self, typed: Str) {
   edit current = @sitting else panic("there's no game to save")
   trimmed = unicode.trim(typed)
   name: Text = if trimmed.is_empty() { current.name } else { trimmed }
+
+  // allow(slow-guard): a name is one short line
   @shelf.change(:save(Favorite { name, game: current.bout.game }))
   @notice = "Saved as {name}."
   current.name = name

@@ -22,6 +22,7 @@ pub fn Shelf.open(folder: Path) -> Shelf {
 // Makes a change to what the file holds now. A file that can't be understood is left alone.
 pub fn Shelf.change(edit self, change: Change) {
   claim if succeeds and change is :remember(game) { @contents.seen.has(game) }
+  claim before io.update(_, _, wait, _) { wait <= 1s }
 
   var latest = Library {}
   io.make_private_folders(@folder)

@@ -6,8 +6,14 @@ import settings
 import tasks
 import extra/tui
 
-// Frames are some tens of milliseconds apart. This leaves room for a slow and busy machine.
-const longest_stillness = 5s
+// A player would notice a longer pause. The longest that was measured, in 30 games, was 210 ms.
+const longest_stillness = 500ms
+
+// The computer waits on purpose before it plays a move that it has chosen.
+const reply_pause = 400ms
+
+// Starting and ending the process are up to the machine, and no part of inventing or thinking.
+const time_to_start_or_end = 5s
 
 type Run { child: exec.Child, screen: tui.Pane }
 
@@ -22,8 +28,10 @@ fn start() -> Run {
     input_permit: exec.any_input(),
   }
 
-  :started(child) = exec.start("{program} 4", options) else panic("it didn't start")
-  Run { child, screen: tui.Pane.new(80, 24, 0) }
+  :started(child) = exec.start("{program} 7", options) else panic("it didn't start")
+  var run = Run { child, screen: tui.Pane.new(80, 24, 0) }
+  _ = run.screen.push(run.next_output(time_to_start_or_end) else panic("it drew nothing"))
+  run
 }
 
 fn Run.type_keys(self, keys: Str) {
@@ -32,15 +40,16 @@ fn Run.type_keys(self, keys: Str) {
 }
 
 // Returns none once the program has closed its terminal, or if it stays silent for too long.
-fn Run.next_output(self) -> List<u8>? {
+fn Run.next_output(self, limit: Duration) -> List<u8>? {
   terminal = Exec.stream(@child, :input) else panic("it has no terminal")
-  tasks.limit_waits(longest_stillness, () => terminal.next()) catch _ { none }
+  tasks.limit_waits(limit, () => terminal.next()) catch _ { none }
 }
 
 fn Run.shows(self, text: Str) -> Bool { @screen.frame(0).text().contains(text) }
 
 fn Run.read_output(edit self) {
-  output = @next_output()
+  pause = if @shows("about to move") { reply_pause } else { 0s }
+  output = @next_output(longest_stillness + pause)
   _ = @screen.push(output else panic("the screen froze on\n{@screen.frame(0).text()}"))
 }
 
@@ -53,17 +62,43 @@ fn Run.is_over(self) -> Bool {
   ["You win!", "The computer wins.", "It's a draw."].any(result => @shows(result))
 }
 
+// Whether the search for a forced win is on show, and has tried two million positions.
+fn Run.shows_long_search(self) -> Bool {
+  text = @screen.frame(0).text()
+  (before, some(_)) = text.cut_text(" tried") else return false
+  (_, some(count)) = before.cut_last(' ') else return false
+  count.replace(",", "").to_int() is some(positions) and positions >= 2_000_000
+}
+
+// Few candidates need a long search, but a slice of one is the most work that's done between two
+// frames. The seed is chosen so that the first game has one.
+fn Run.invent_with_long_search(edit self) {
+  for _ in 0..30 {
+    var was_long = false
+    while not @shows("Level:") {
+      was_long = was_long or @shows_long_search()
+      @read_output()
+    }
+
+    if was_long { return }
+    @press("n", "Inventing")
+  }
+
+  panic("no long search was shown")
+}
+
 fn Run.quit(edit self) {
   @type_keys("q")
 
   // Read to the end, since it can't end while the terminal's buffer is full.
-  while @next_output() is not none {}
+  while @next_output(time_to_start_or_end) is not none {}
   if not exec.wait_for_end(@child) is :exited(0) { panic("it didn't end cleanly") }
 }
 
 fn main() {
   var first = start()
   first.press("", "Inventing")
+  first.invent_with_long_search()
   first.press("", "Your turn")
   first.press("dd", "Level: Master")
   while not first.is_over() {
@@ -71,7 +106,17 @@ fn main() {
     first.read_output()
   }
 
-  first.press("t", "160 games")
+  // These are the sizes that README.md gives.
+  first.press("t", "Quick self-play: 160 games, at 150 playouts a move.")
+  for text in [
+    "Deeper self-play: 32 games",
+    "in the first 8 moves",
+    "of 32 games.",
+    "of 16 games.",
+  ] {
+    first.press("", text)
+  }
+
   first.press("tsKeeper\r", "Saved as Keeper.")
   first.quit()
 

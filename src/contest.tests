@@ -74,3 +74,20 @@ test "jumping and choosing finishes a match of any game" (seed: u64, player: Sid
 
   expect bout.choose() fails Refusal.game_over
 }
+
+// The playouts that the computer had run before the slice in which it chose its move.
+fn playouts_before_last_slice(level: Level) -> Size {
+  var bout = Contest.new(game_of(race), :blue, 1), playouts = 0
+  while bout.needs_thought() {
+    playouts = bout.playouts_so_far()
+    bout.think(level)
+  }
+
+  playouts
+}
+
+test "each level runs the playouts that README.md gives" {
+  set_time_limit(120s)
+  (level, playouts) = each((Level.novice, 30), (:casual, 400), (:strong, 4000), (:master, 60_000))
+  expect playouts_before_last_slice(level) == max(playouts - playouts_per_slice, 0)
+}

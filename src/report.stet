@@ -102,6 +102,11 @@ pub fn Skill.flaw(self) -> Flaw? {
 pub data Mirroring { games: u16 = 0, games_each_way: u16 = 0, fewest_losses: u16? = none }
 
 pub fn Mirroring.add_way(edit self, games: u16, losses: u16) {
+  // The best copycat is the one that's reported.
+  claim @fewest_losses is some(fewest)
+    and fewest <= losses
+    and if old @fewest_losses is some(earlier) { fewest <= earlier }
+
   @games += games
   @games_each_way = games
   @fewest_losses = min(@fewest_losses else losses, losses)

@@ -16,6 +16,18 @@ test flaw_in_results {
   0, 0, 100  => :drawish
 }
 
+fn flaw_in_deep_results(gold_wins: u16, blue_wins: u16, draws: u16) -> Flaw? {
+  Tally { ..sound, gold_wins, blue_wins, draws }.flaw(three_in_a_row, deep_limits, 0)
+}
+
+test flaw_in_deep_results {
+  21, 11, 0 => none
+  22, 10, 0 => :lopsided
+  10, 20, 2 => :lopsided
+  12, 12, 8 => none
+  12, 11, 9 => :drawish
+}
+
 test "a short game is refused, and so is one whose goal or capture is idle" {
   expect Tally { ..sound, moves: 1199 }.flaw(three_in_a_row, quick_limits, 0) == :too_short
   expect Tally { ..sound, ended_by_goal: 49 }.flaw(three_in_a_row, quick_limits, 0) == :idle_rule

@@ -92,6 +92,42 @@ test "a fair game passes, with a report of all that was played" {
   expect game.report.safe_moves == 5 and game.report.positions_searched > 0
 }
 
+test "each stage has its own players, and every way of mirroring is tried" {
+  set_time_limit(120s)
+  var trial = Trial.new(avoidance, brief, 1), players = List<(Stage, Pairing)>()
+  while trial.advance() is none {
+    for each in trial.tables { players.push_unique((trial.stage, each.pairing)) }
+  }
+
+  expect players == [
+    (:quick_play, :both_think),
+    (:mirroring, :copying(:half_turn)),
+    (:mirroring, :copying(:left_right)),
+    (:mirroring, :copying(:top_bottom)),
+    (:mirroring, :copying(:center_first)),
+    (:skill, :random(:gold)),
+    (:skill, :random(:blue)),
+    (:deep_play, :both_think),
+  ]
+}
+
+test "a trial game thinks for all of its playouts before a move, a slice at a time" {
+  var game = Table {
+    now: Position.start(avoidance),
+    playouts: 1200,
+    pairing: :both_think,
+    rng: random.new(1),
+  }
+
+  for slices in 1..8 {
+    game.advance()
+    expect game.search?.playouts() == 150 * slices
+  }
+
+  game.advance()
+  expect game.now.moves_played() == 1
+}
+
 test "a game that looks fair in self-play is rejected if mirroring wins it" {
   set_time_limit(120s)
   game = Rules { ..filling, board: Board { width: 6, height: 5 }, goal: :avoid_line(4) }

@@ -99,6 +99,10 @@ test "t shows the game's trial results" {
   expect results.contains("160 games, at 150 playouts")
   expect results.contains("████████████▒▒▒▒▒▒▒▒▒▒··  Gold won 80, Blue won 72, 8 drawn")
   expect results.contains("Gold won 14, Blue won 17, 1 drawn") and results.contains("had 22 moves")
+  (quick, some(deep)) = results.cut_text("Deeper self-play: 32 games, at 1,200 playouts")
+    else panic("no deeper games are shown")
+  expect quick.contains("60% of the wins for one side, and 20% draws")
+  expect deep.contains("66% of the wins for one side, and 25% draws")
   expect results.contains("first 8 moves")
     and results.contains("31 of 32")
     and results.contains("lost 9 of 16")

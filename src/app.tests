@@ -49,3 +49,13 @@ test "a favorite isn't offered as new, even if it couldn't be noted as seen" {
   first_run.save_as("Keeper")
   expect launch().inventor?.seen == [race]
 }
+
+test "the player's side is drawn by lot" {
+  var state = launch(), sides = Set<Side?>()
+  for _ in 0..20 {
+    state.sit_down("Test Game", game_of(race))
+    sides.add(state.sitting?.bout.player)
+  }
+
+  expect sides.size == 2
+}

@@ -25,6 +25,12 @@ test result_for_gold {
   spreading, "b1-b2 c4-c2"                           => "The computer wins. Gold has no move."
 }
 
+test "the result is told from the player's side" {
+  end = played(three_in_a_row, "a1 a2 b1 b2 d4 c2")
+  expect result_text(end, end.outcome else panic("it isn't over"), :blue)
+    == "You win! Blue has 3 in a line."
+}
+
 test "a move's captures are counted" {
   expect move_text(played(spreading, "b1-b2"), samples.move("c4-c2")) == "c4-c2, turning 2"
 }

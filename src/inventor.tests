@@ -1,3 +1,4 @@
+import ./board
 import ./samples { brief }
 
 fn invent(seen: List<Rules>, seed: u64) -> Game {
@@ -21,6 +22,26 @@ test "a candidate that was seen isn't tried, even if it would end differently" {
   drawn = first.next_trial()?.rules else panic("nothing has been seen")
   second.seen.push(Rules { ..drawn, move_limit: 77, tie: :blue_wins })
   expect second.next_trial() is none and second.next_trial() is not none
+}
+
+test "a game is new if its board, turn, capture or goal differs" {
+  seen = samples.race
+  changed = each(
+    Rules { ..seen, board: board.Board { ..seen.board, setup: :home_rows } },
+    Rules { ..seen, turn: :move(rules.Movement { gait: :king }) },
+    Rules { ..seen, capture: :leaping },
+    Rules { ..seen, goal: :gather },
+  )
+
+  expect not seen.is_same_game(changed)
+}
+
+test "candidates have the theme that was chosen" (seed: u64) {
+  var inventor = Inventor.new([], brief, seed)
+  theme = inventor.theme
+  for _ in 0..10 {
+    expect inventor.next_trial().map(candidate => recipes.theme_of(candidate.rules)) == theme
+  }
 }
 
 test "any five games in a row call for five kinds of thinking" (seed: u64) {

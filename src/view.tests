@@ -159,6 +159,43 @@ test "a favorite is only deleted after a yes" {
   expect rig.press("xy\rx").contains("There are none yet.")
 }
 
+fn with_favorites() -> Rig {
+  var rig = playing(race)
+  _ = rig.press("sa\r")
+  rig.state.sit_down("b", game_of(three_in_a_row))
+  _ = rig.press("s\r")
+  rig
+}
+
+test "the favorite that's selected is the one that's described and played" {
+  var rig = with_favorites()
+  expect rig.press("f").contains("far row")
+  second = rig.press("\x1b[B")
+  expect second.contains("unbroken line") and not second.contains("far row")
+  _ = rig.press("\r")
+  expect rig.state.sitting?.bout.game == game_of(three_in_a_row)
+  _ = rig.press("f\r")
+  expect rig.state.sitting?.bout.game == game_of(race)
+}
+
+test "a delete takes the selected favorite, and no other" {
+  (keys, left) = each(("fxy", "b"), ("f\x1b[Bxy", "a"))
+  var rig = with_favorites()
+  _ = rig.press(keys)
+  expect saved_names() == [left]
+}
+
+test "no game is used up while the favorites are open" {
+  var rig = Rig.new()
+  _ = rig.press("f")
+  for _ in 0..3 {
+    rig.session.advance(50ms)
+    _ = rig.screen()
+  }
+
+  expect rig.state.inventor is some(busy) and busy.trial is none
+}
+
 test "no keys break the screen, at any size" (choices: List<u8>, seed: u64, columns: u8, rows: u8) {
   var rng = random.new(seed)
   var rig = playing(samples.any_rules(edit rng), (columns, rows / 4))

@@ -30,6 +30,9 @@ claim before App.sit_down(state, _, game) {
 
 claim never uses contest.Contest.new except [App.sit_down, App.rematch]
 
+// Nothing else writes to the disk, so saved games have one way to change.
+claim never uses files except [files.read, Shelf.change]
+
 // Invents a new board game for every match, and plays it against you.
 data Options {
   seed: u64?,  // make the same random choices as another run with this seed

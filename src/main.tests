@@ -3,6 +3,8 @@ import sockets { FakeSignals }
 import system { FakeDisk, FakeEnv, FakeLog, FakeStdin, FakeStdout }
 import unix { FakeTerminal }
 
+const saved_file: [u8] = embed "golden/library.json"
+
 with Env = FakeEnv { vars: Map.of_pairs([("XDG_DATA_HOME", "/data")]), arguments: ["1"] },
   Fs, Disk, FileInfo, FileControl = FakeDisk.new(),
   Log = FakeLog.new(),
@@ -43,4 +45,14 @@ test "it won't start with a library that it can't read, and leaves that alone" {
   io.save("/data/novelty/library.json", "shopping list")
   expect main() == 1 and Log.lines.any(line => line.contains("can't read your saved games"))
   expect io.read_text("/data/novelty/library.json") == "shopping list"
+}
+
+test "without XDG_DATA_HOME, the favorites are found under the home folder" {
+  run_as_written()
+  Env.vars = Map.of_pairs([("HOME", "/home/ann")])
+  io.make_folders("/home/ann/.local/share/novelty")
+  io.save("/home/ann/.local/share/novelty/library.json", saved_file)
+  Stdin.after(1ms, "f")
+  Stdin.after(20ms, "\x03")
+  expect main() == 130 and Stdout.out.contains("Game 1")
 }

@@ -1,0 +1,35 @@
+import ./grid
+import ./position { Position }
+import ./samples
+import ./wording
+
+// These favorites use every ingredient between them. If the rules are reworded, update the pages,
+// but never the saved file: players have files like it.
+const saved_file: [u8] = embed "golden/library.json"
+const saved_pages: [u8] = embed "golden/favorites.txt"
+
+// A favorite as the player meets it: its name, its starting board and its rules.
+fn page(saved: Favorite) -> Text {
+  game = saved.game.rules
+  start = Position.start(game)
+  var text = "{saved.name}\n"
+  for row in reverse 0..game.board.height {
+    for column in 0..game.board.width { text.add(mark(start, grid.square_at(column, row))) }
+    text.add("\n")
+  }
+
+  for part in wording.describe(game) { text.add("{part.topic}: {part.text}\n") }
+  text
+}
+
+fn mark(now: Position, square: grid.Square) -> Str {
+  if grid.has(now.pieces(:gold), square) { return "G" }
+  if grid.has(now.pieces(:blue), square) { return "B" }
+  if grid.has(now.empty, square) { "." } else { "#" }
+}
+
+test "favorites that were saved earlier are still the same games, with the same results" {
+  favorites = json.decode_saved<Library>(saved_file).favorites
+  expect favorites.map(saved => page(saved)).join("\n") == saved_pages.utf8()
+  for saved in favorites { expect saved.game == samples.game_of(saved.game.rules) }
+}

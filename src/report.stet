@@ -102,6 +102,8 @@ pub fn Skill.flaw(self) -> Flaw? {
 pub data Mirroring { games: u16 = 0, games_each_way: u16 = 0, fewest_losses: u16? = none }
 
 pub fn Mirroring.add_way(edit self, games: u16, losses: u16) {
+  claim @games == old @games + games and @games_each_way == games
+
   // The best copycat is the one that's reported.
   claim @fewest_losses is some(fewest)
     and fewest <= losses

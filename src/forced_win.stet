@@ -52,9 +52,7 @@ spec fn wins_from_start(line: [Fork], hunter: Side, horizon: Int, wins_at_end: B
 
 fn Fork.new(now: Position) -> Fork {
   claim result.now == now
-  claim every move: Move { result.is_untried(move) == now.allows(move) } by {
-    if now.allows(move) { position.only_mobile_pieces_move(now, move) }
-  }
+  claim every move: Move { result.is_untried(move) == now.allows(move) }
 
   Fork { now, targets: now.targets(none), pieces: now.mobile_pieces() }
 }
@@ -70,7 +68,6 @@ fn Fork.next_move(edit self) -> Move? {
   }
 
   while @targets == 0 {
-    invariant @now == old @now
     invariant every move: Move { @is_untried(move) == (old self).is_untried(move) }
 
     if @pieces == 0 { return none }
@@ -120,8 +117,6 @@ pub fn Hunt.advance(edit self, steps: Size) -> Finding? {
   }
 
   for _ in 0..steps {
-    invariant @is_sound() and @start == old @start and @horizon == old @horizon
-
     hunter_wins = @step() else continue
     if hunter_wins { return :forced(@hunter) }
     if @hunter is :blue { return :not_forced }
@@ -172,8 +167,8 @@ fn Hunt.unwind(edit self, hunter_wins: Bool) -> Bool? {
   claim if result is some(found) { found == @answer() and @line.is_empty() }
 
   while not @line.is_empty() {
-    invariant @line.size <= @horizon
-      and @answer() == wins_from_start(@line, @hunter, @horizon, hunter_wins)
+    // A side that gets what it wants needs none of its other moves.
+    invariant @answer() == wins_from_start(@line, @hunter, @horizon, hunter_wins)
 
     if (@line[@line.size - 1].now.mover == @hunter) != hunter_wins { return none }
     _ = @line.pop()

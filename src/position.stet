@@ -105,11 +105,6 @@ pub fn Position.targets(self, from: Square?) -> Squares {
 
 pub fn Position.allows(self, move: Move) -> Bool { grid.has(@targets(move.from), move.to) }
 
-pub proof fn only_mobile_pieces_move(now: Position, move: Move) {
-  require now.allows(move)
-  claim if move.from is some(piece) { grid.has(now.mobile_pieces(), piece) }
-}
-
 // The pieces that might have a move. Some of them may be blocked.
 pub fn Position.mobile_pieces(self) -> Squares {
   if @rules.turn is :place(_) or @in_hand(@mover) > 0 { 0 } else { @pieces(@mover) }

@@ -34,8 +34,10 @@ A game combines a board of 4 to 7 squares a side, a way to add or move pieces, a
 goal and an ending. It calls for one of eight kinds of thinking: pattern-making, restraint,
 connection, racing, hunting, gathering, territory or blockade. A candidate is rejected if:
 
-- in 160 quick games, one side takes over 60% of the wins, or over 20% are drawn;
-- in 32 deeper games, one side takes over 66% of the wins, or over 25% are drawn;
+- in 160 quick games (150 playouts a move), one side takes over 60% of the wins, or over 20% are
+  drawn;
+- in 32 deeper games (1,200 playouts or more), one side takes over 66% of the wins, or over 25% are
+  drawn;
 - either side can force a win in the first 8 moves, or there are too many lines to rule that out;
 - a player who mirrors the other's moves loses fewer than 2 of 16 games;
 - thinking beats random moves in under 80% of 32 games;
@@ -45,15 +47,32 @@ connection, racing, hunting, gathering, territory or blockade. A candidate is re
 A trial is a sample of modest play. A game that passes may still favor one side between experts.
 
 ## What's proved
-- No match lasts more than 80 moves, whatever its rules.
-- Taking a move back restores exactly the position before your last move.
-- A game that's offered is none of those that the inventor was told you've seen. Loading that list
-  is only tested.
-- A game that's offered has finished both rounds of self-play. In its report, neither side won more
-  than 3 quick games for every 2 of the other's, or 2 deeper games for every 1, and at most a fifth
-  of the quick games and a quarter of the deeper ones were drawn. Counting the results is only tested.
-- A change to the library loses no favorite but the one that you delete. Writing the file is only
-  tested.
+- No match lasts more than 80 moves, whatever its rules, and its rules never change.
+- Taking a move back restores exactly the position before your last move, and drops any reply that
+  the computer was preparing.
+- A game only comes to the table if it passed its trial, or is one of your favorites, which aren't
+  tried again. The program's trial is at least as large as the one above. For a game that passed:
+  - Neither side can force a win in the first 8 moves. This is proved of the game as the program
+    enforces it, and not just of its report.
+  - Its report has all 160 quick and 32 deeper games. Neither side won more than 3 quick games for
+    every 2 of the other's, or 2 deeper games for every 1, and at most a fifth of the quick games
+    and a quarter of the deeper ones were drawn. Both rounds met the limits above on length,
+    captures and the goal.
+  - Its report has thinking beat random moves in 80% or more of 32 games, and the best copycat lose
+    2 or more in a round of at most 16.
+  - Its trial games were played by its own rules, and your match is played by the rules that the
+    report is about. Who plays the trial games, how long they really think, and adding up each
+    round's results are only tested.
+- Inventing starts with a list of every game that the program has read as seen or saved, or has
+  failed to note. The game that it finds differs from each of those in its board, setup, turn,
+  capture or goal. An offered game is added to the seen games, at least for this run. Reading them
+  from the file, and noticing a game that another copy has just given, are only tested.
+- A change to the library loses no favorite but the one that it deletes, and only one function
+  writes to the disk. That it writes the changed library, and that the favorite you selected is the
+  one that's deleted, are only tested.
+
+The proofs are about calls that return. They don't rule out a panic, or show that a game is ever
+found, and they stop short of what's drawn on the screen.
 
 ## What's checked as it runs
 - Every move is legal, whether it's yours, the computer's or part of a playout.
@@ -63,7 +82,11 @@ A trial is a sample of modest play. A game that passes may still favor one side 
 - The rules on screen are the rules enforced. A separate referee, which reads only the sentences and
   the starting board, has to agree on every legal move and result in 1,500 random games. That test
   also shows that a match that isn't over has a move to make.
-- The search for a forced win agrees with a plain one, and the other reasons to reject a game.
-- The screens and keys, and that the rules fit on 80 by 24.
-- The screen keeps moving while the built program invents and thinks.
-- Favorites survive crashes, power cuts and two copies saving at once.
+- A fair game passes its trial, and a bad one is rejected for the right reason.
+- The screens and keys, the trial results that are shown, each level's playouts, and that the rules
+  fit on 80 by 24.
+- The screen never stands still for more than half a second, apart from the computer's deliberate
+  pause before a move, while the built program invents one game and plays it at Master. If another
+  copy stalls in the middle of a save, this one can wait up to a second for it.
+- Favorites survive crashes, power cuts and several copies saving at once. A file that was saved by
+  this version, with every ingredient in it, still gives the same boards and rules.

@@ -67,6 +67,10 @@ pub fn App.is_busy(self) -> Bool {
 
 // Does one short slice of inventing or thinking.
 pub fn App.work(edit self) {
+  claim before App.offer(_, game) {
+    old @inventor is some(busy) and inventor.is_new(game.rules, busy.seen)
+  }
+
   if edit @inventor is some(busy) {
     game = busy.advance() else return
     @offer(game)
@@ -75,8 +79,12 @@ pub fn App.work(edit self) {
   }
 }
 
+pub spec fn App.counts_as_seen(self, game: Rules) -> Bool {
+  @shelf.contents.seen.has(game) or @unrecorded.has(game)
+}
+
 fn App.offer(edit self, game: Game) {
-  claim @shelf.contents.seen.has(game.rules) or @unrecorded.has(game.rules)
+  claim @counts_as_seen(game.rules)
 
   var notice = "This game is new. Press t to see how it was tested."
   {

@@ -23,9 +23,11 @@ claim before App.new(_, effort, _) {
     and effort.horizon >= 8
 }
 
-// A game only comes to the table if its own report shows that it passed, or if it's a favorite.
+// A game only comes to the table if it passed its trial and won't be invented again, or if it's a
+// favorite.
 claim before App.sit_down(state, _, game) {
-  trial.passed_whole_trial(game, state.effort) or state.favorites().any(saved => saved.game == game)
+  (trial.passed_whole_trial(game, state.effort) and state.counts_as_seen(game.rules))
+    or state.favorites().any(saved => saved.game == game)
 }
 
 claim never uses contest.Contest.new except [App.sit_down, App.rematch]

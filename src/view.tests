@@ -142,6 +142,12 @@ test "a name that's taken is refused, and can be mended" {
   expect saved_names() == ["Test Game", "Other"]
 }
 
+test "a name with nothing to see in it counts as no name" {
+  typed = each(" ", "\u{a0}", "\u{200b}", "\u{200d}", " \u{2060} \u{feff}")
+  var rig = playing(race)
+  expect rig.press("s{typed}\r").contains("Saved as Test Game.") and saved_names() == ["Test Game"]
+}
+
 test "a save that fails says so" {
   var rig = playing(race)
   Fs.free_bytes = 0

@@ -135,7 +135,7 @@ pub fn App.favorites(self) -> [Favorite] { @shelf.contents.favorites }
 pub fn App.save_as(edit self, typed: Str) {
   edit current = @sitting else panic("there's no game to save")
   trimmed = unicode.trim(typed)
-  name: Text = if trimmed.is_empty() { current.name } else { trimmed }
+  name: Text = if trimmed.is_blank() { current.name } else { trimmed }
 
   // allow(slow-guard): a name is one short line
   @shelf.change(:save(Favorite { name, game: current.bout.game }))

@@ -24,6 +24,20 @@ test "a candidate that was seen isn't tried, even if it would end differently" {
   expect second.next_trial() is none and second.next_trial() is not none
 }
 
+test "a game isn't new if another setup puts its pieces on the same squares" {
+  // With the corners gone, a row of four has just the two squares that a pair stands on.
+  field = board.Board { width: 4, height: 5, shape: :no_corners, setup: :home_rows }
+  seen = Rules {
+    board: field,
+    turn: :move(rules.Movement { gait: :queen, crumbles: true }),
+    capture: :landing,
+    stuck: :wins,
+    move_limit: 50,
+  }
+
+  expect seen.is_same_game(Rules { ..seen, board: board.Board { ..field, setup: :pairs } })
+}
+
 test "a game is new if its board, turn, capture or goal differs" {
   seen = samples.race
   changed = each(

@@ -23,11 +23,14 @@ pub type Inventor {
 }
   claim if @trial is some(current) { is_new(current.rules, @seen) and current.effort == @effort }
 
-// This spells out what `is_same_game` compares, so that a slip there can't change the claims too.
+// Whether a player could tell this game from each of those, by its squares, where its pieces start
+// or how it's played. A slip in `is_same_game` mustn't change the claims too, so that isn't called.
 pub spec fn is_new(game: Rules, seen: [Rules]) -> Bool {
   every earlier in seen {
-    (earlier.board, earlier.turn, earlier.capture, earlier.goal)
-      != (game.board, game.turn, game.capture, game.goal)
+    earlier.board.ground() != game.board.ground()
+      or earlier.board.starting_pieces(:gold) != game.board.starting_pieces(:gold)
+      or earlier.board.starting_pieces(:blue) != game.board.starting_pieces(:blue)
+      or (earlier.turn, earlier.capture, earlier.goal) != (game.turn, game.capture, game.goal)
   }
 }
 

@@ -63,6 +63,13 @@ pub fn Board.starting_pieces(self, side: Side) -> Squares {
   squares & @ground()
 }
 
+// Different setups can come to the same thing, once the holes are taken out.
+pub fn Board.looks_like(self, other: Board) -> Bool {
+  @ground() == other.ground()
+    and @starting_pieces(:gold) == other.starting_pieces(:gold)
+    and @starting_pieces(:blue) == other.starting_pieces(:blue)
+}
+
 const even_columns: Squares = 0x5555_5555_5555_5555
 
 // A square and its reflections across the middle of the board.

@@ -91,8 +91,8 @@ pub fn suits(capture: Capture, turn: Turn) -> Bool {
 
 // Whether a player would call these the same game, even if they end a little differently.
 pub fn Rules.is_same_game(self, other: Rules) -> Bool {
-  @board == other.board
-    and @turn == other.turn
+  @turn == other.turn
     and @capture == other.capture
     and @goal == other.goal
+    and @board.looks_like(other.board)
 }

@@ -1,6 +1,6 @@
 import system { FakeDisk }
 import tasks
-import ./samples { brief, game_of, race }
+import ./samples { brief, game_of, race, three_in_a_row }
 
 with Fs, Disk, FileInfo, FileControl = FakeDisk.new()
 
@@ -47,6 +47,27 @@ test "a favorite isn't offered as new, even if it couldn't be noted as seen" {
   first_run.offer(game_of(race))
   Fs.free_bytes = room
   first_run.save_as("Keeper")
+  expect launch().inventor?.seen == [race]
+}
+
+test "a game that couldn't be noted is noted once the disk works again" {
+  var state = launch()
+  room = Fs.free_bytes
+  Fs.free_bytes = 0
+  state.offer(game_of(race))
+  Fs.free_bytes = room
+  state.offer(game_of(three_in_a_row))
+  expect launch().inventor?.seen == [race, three_in_a_row]
+}
+
+test "a favorite that was never noted as seen isn't new again once it's deleted" {
+  favorite = Favorite { name: "Keeper", game: game_of(race) }
+  var shelf = Shelf.open("games")
+  shelf.change(:save(favorite))
+  expect launch().inventor?.seen == [race]
+
+  var state = launch()
+  state.delete(favorite)
   expect launch().inventor?.seen == [race]
 }
 

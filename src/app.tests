@@ -1,5 +1,6 @@
 import system { FakeDisk }
 import tasks
+import ./board
 import ./samples { brief, game_of, race, three_in_a_row }
 
 with Fs, Disk, FileInfo, FileControl = FakeDisk.new()
@@ -69,6 +70,53 @@ test "a favorite that was never noted as seen isn't new again once it's deleted"
   var state = launch()
   state.delete(favorite)
   expect launch().inventor?.seen == [race]
+}
+
+type Step = invent | save | delete | fill_disk | free_disk | restart
+
+// Up to 48 games, no two of them the same.
+fn numbered_game(number: Int) -> Rules {
+  Rules {
+    ..race,
+    board: board.Board { ..race.board, height: 5 + number / 8 % 3, width: 5 + number / 24 },
+    goal: :capture(2 + number % 8),
+  }
+}
+
+test "the inventor knows each game that was given" (steps: List<Step>) {
+  room = Fs.free_bytes
+  var state = launch(), given = List<Rules>(), written = 0
+  for number, step in steps.first_items(48) {
+    var has_changed = false
+    match step {
+      :invent => {
+        state.offer(game_of(numbered_game(number)))
+        given.push(numbered_game(number))
+        has_changed = true
+      }
+      :save => if state.sitting is not none {
+        state.save_as("Game {number}") catch _ {}
+        has_changed = true
+      }
+      :delete => if state.favorites().first() is some(favorite) {
+        state.delete(favorite) catch _ {}
+        has_changed = true
+      }
+      :fill_disk => Fs.free_bytes = 0
+      :free_disk => Fs.free_bytes = room
+
+      // Only the games since the last change that the disk took may be forgotten.
+      :restart => {
+        state = launch()
+        given.truncate(written)
+      }
+    }
+
+    if has_changed and Fs.free_bytes > 0 { written = given.size }
+    state.start_inventing()
+    expect Set.of(state.inventor?.seen else []) == Set.of(given)
+    expect Set.of(launch().inventor?.seen else []) == Set.of(given[..written])
+  }
 }
 
 test "the player's side is drawn by lot" {

@@ -22,6 +22,7 @@ pub fn Library.apply(edit self, change: Change) {
   // Nothing is lost but the favorite that was asked to go, and a refused change changes nothing.
   claim every kept in old @favorites { @favorites.has(kept) or change == :delete(kept) }
   claim every game in old @seen { @seen.has(game) }
+  claim every saved in old @favorites { @favorites.has(saved) or @seen.has(saved.game.rules) }
   claim if fails { self == old self }
 
   // A change is made, unless it would put a second game under one name.

@@ -21,8 +21,8 @@
 - If one move meets the goal and reaches the move limit, the goal decides.
 - A new game's kind of thinking differs from the last four games', unless 100 candidates in a row
   fail. Inventing goes on until a game passes, and Esc goes back to the last game.
-- A game counts as seen once it's offered. If that can't be written down, there's a warning, and it
-  counts for this run only, unless it's then saved as a favorite.
+- A game counts as seen once it's offered. If that can't be written down, there's a warning, and it's
+  written with the next game, save or delete. If the run ends first, it's forgotten.
 - If another copy of the program gave a game while this one was inventing it, inventing starts again.
 - The level starts at Casual in each run. A change takes effect when the computer next starts to think.
 - Once the player has moved, n, r and q ask before abandoning the match. Ctrl-C and choosing a

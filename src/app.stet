@@ -28,7 +28,6 @@ pub type App {
   pub dialog: Dialog? = none,
   pub notice: Text = "",
   shelf: Shelf,
-  unrecorded: List<Rules> = [],  // games that were given, but couldn't be noted on the shelf
   pub readonly effort: Effort,
   rng: Rng,
 }
@@ -46,12 +45,9 @@ pub fn App.new(take shelf: Shelf, effort: Effort, seed: u64) -> App {
 pub fn App.start_inventing(edit self) {
   claim @inventor is some(busy)
     and (every game in @shelf.contents.seen { busy.seen.has(game) })
-    and (every game in @unrecorded { busy.seen.has(game) })
     and (every saved in @shelf.contents.favorites { busy.seen.has(saved.game.rules) })
 
-  // A favorite is missing from the seen games if the disk refused to note it when it was offered.
-  favorites = @favorites().map(saved => saved.game.rules)
-  @inventor = Inventor.new(favorites + @shelf.contents.seen + @unrecorded, @effort, @rng.next())
+  @inventor = Inventor.new(@shelf.contents.given(), @effort, @rng.next())
 }
 
 // Goes back to the match that was left, if there is one.
@@ -79,9 +75,7 @@ pub fn App.work(edit self) {
   }
 }
 
-pub spec fn App.counts_as_seen(self, game: Rules) -> Bool {
-  @shelf.contents.seen.has(game) or @unrecorded.has(game)
-}
+pub spec fn App.counts_as_seen(self, game: Rules) -> Bool { @shelf.contents.seen.has(game) }
 
 fn App.offer(edit self, game: Game) {
   claim @counts_as_seen(game.rules)
@@ -95,7 +89,7 @@ fn App.offer(edit self, game: Game) {
       return @start_inventing()
     }
   } catch e {
-    @unrecorded.push(game.rules)
+    @shelf.remember_later(game.rules)
     notice = "Can't note that you've seen this game: {e}"
   }
 

@@ -18,6 +18,15 @@ pub NameTaken is Shown {
   fn text(self) -> LogLine { "another favorite has that name" }
 }
 
+// Every game that the player was given, oldest first. A file from an earlier version may have
+// favorites that were never noted as seen.
+pub fn Library.given(self) -> List<Rules> {
+  claim every game in @seen { result.has(game) }
+  claim every saved in @favorites { result.has(saved.game.rules) }
+
+  @favorites.map(saved => saved.game.rules).filter(game => not @seen.has(game)) + @seen
+}
+
 pub fn Library.apply(edit self, change: Change) {
   // Nothing is lost but the favorite that was asked to go, and a refused change changes nothing.
   claim every kept in old @favorites { @favorites.has(kept) or change == :delete(kept) }
@@ -45,6 +54,9 @@ pub fn Library.apply(edit self, change: Change) {
       if @favorites.any(other => other.name == favorite.name) { fail NameTaken {} }
       @favorites.push(favorite)
     }
-    :delete(favorite) => @favorites.retain(other => other != favorite)
+    :delete(favorite) => {
+      @seen = @given()
+      @favorites.retain(other => other != favorite)
+    }
   }
 }

@@ -2,12 +2,17 @@
 import io
 import json
 import ./library { Change, Library }
+import ./rules { Rules }
 
 // A copy that was suspended in the middle of a save mustn't freeze this one's screen.
 const longest_wait = 1s
 
-// `contents` is what the file held when it was last read or written.
-pub type Shelf { folder: Path, pub readonly contents: Library }
+pub type Shelf {
+  folder: Path,
+  pub readonly contents: Library,  // the file as it was last read or written, and `unwritten`
+  unwritten: List<Rules> = [],     // games that were given, but that the disk refused to note
+}
+  claim every game in @unwritten { @contents.seen.has(game) }
 
 fn file_in(folder: Path) -> Path { "{folder}/library.json" }
 
@@ -22,15 +27,27 @@ pub fn Shelf.open(folder: Path) -> Shelf {
 // Makes a change to what the file holds now. A file that can't be understood is left alone.
 pub fn Shelf.change(edit self, change: Change) {
   claim if succeeds and change is :remember(game) { @contents.seen.has(game) }
+  claim every game in old @unwritten { @contents.seen.has(game) }
+  claim if fails { @unwritten == old @unwritten }
   claim before io.update(_, _, wait, _) { wait <= 1s }
 
   var latest = Library {}
   io.make_private_folders(@folder)
   io.update(file_in(@folder), wait: longest_wait, f: saved => {
     latest = if saved is some(bytes) { json.decode_saved<Library>(bytes) } else { Library {} }
+    for game in @unwritten { latest.seen.push_unique(game) }
     latest.apply(change)
     json.encode(latest).into_bytes()
   })
 
   @contents = latest
+  @unwritten.clear()
+}
+
+// Counts a game as seen, and has it written with the next change that the disk takes.
+pub fn Shelf.remember_later(edit self, game: Rules) {
+  claim @unwritten == old @unwritten + [game] and @contents.seen == old @contents.seen + [game]
+
+  @contents.seen.push(game)
+  @unwritten.push(game)
 }

@@ -41,6 +41,14 @@ test "of several copies that invent the same game at once, one offers it and the
   expect offers.count(was_offered => was_offered) == 1
 }
 
+test "a game that two copies invent takes one place among the last four" {
+  var first = launch(), second = launch()
+  first.offer(game_of(three_in_a_row))
+  first.offer(game_of(race))
+  second.offer(game_of(Rules { ..race, move_limit: 50 }))
+  expect second.sitting is none and second.inventor?.seen == [three_in_a_row, race]
+}
+
 test "a favorite isn't offered as new, even if it couldn't be noted as seen" {
   var first_run = launch()
   room = Fs.free_bytes

@@ -7,7 +7,7 @@ import ./inventor { Inventor }
 import ./library { Favorite }
 import ./recipes
 import ./report { Game }
-import ./rules { Rules }
+import ./rules { Rules, is_new }
 import ./shelf { Shelf }
 import ./trial { Effort }
 
@@ -64,7 +64,7 @@ pub fn App.is_busy(self) -> Bool {
 // Does one short slice of inventing or thinking.
 pub fn App.work(edit self) {
   claim before App.offer(_, game) {
-    old @inventor is some(busy) and inventor.is_new(game.rules, busy.seen)
+    old @inventor is some(busy) and is_new(game.rules, busy.seen)
   }
 
   if edit @inventor is some(busy) {

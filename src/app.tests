@@ -80,7 +80,7 @@ test "a favorite that was never noted as seen isn't new again once it's deleted"
   expect launch().inventor?.seen == [race]
 }
 
-type Step = invent | save | delete | fill_disk | free_disk | restart
+type Step = invent | invent_in_two_copies | save | delete | fill_disk | free_disk | restart
 
 // Up to 48 games, no two of them the same.
 fn numbered_game(number: Int) -> Rules {
@@ -91,7 +91,7 @@ fn numbered_game(number: Int) -> Rules {
   }
 }
 
-test "the inventor knows each game that was given" (steps: List<Step>) {
+test "the inventor knows each game that was given, once and in order" (steps: List<Step>) {
   room = Fs.free_bytes
   var state = launch(), given = List<Rules>(), written = 0
   for number, step in steps.first_items(48) {
@@ -101,6 +101,14 @@ test "the inventor knows each game that was given" (steps: List<Step>) {
         state.offer(game_of(numbered_game(number)))
         given.push(numbered_game(number))
         has_changed = true
+      }
+      :invent_in_two_copies => if Fs.free_bytes > 0 {
+        var other = launch()
+        state.offer(game_of(numbered_game(number)))
+        other.offer(game_of(numbered_game(number)))
+        given.push(numbered_game(number))
+        has_changed = true
+        expect other.sitting is none and other.inventor?.seen == given
       }
       :save => if state.sitting is not none {
         state.save_as("Game {number}") catch _ {}
@@ -122,8 +130,8 @@ test "the inventor knows each game that was given" (steps: List<Step>) {
 
     if has_changed and Fs.free_bytes > 0 { written = given.size }
     state.start_inventing()
-    expect Set.of(state.inventor?.seen else []) == Set.of(given)
-    expect Set.of(launch().inventor?.seen else []) == Set.of(given[..written])
+    expect state.inventor?.seen == given
+    expect launch().inventor?.seen == given[..written]
   }
 }
 

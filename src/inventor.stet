@@ -2,7 +2,7 @@
 import random { Rng }
 import ./recipes { Theme }
 import ./report { Flaw, Game }
-import ./rules { Rules }
+import ./rules { Rules, is_new }
 import ./trial { Effort, Trial }
 
 // A theme isn't used again until this many other games have been offered.
@@ -22,17 +22,6 @@ pub type Inventor {
   rng: Rng,
 }
   claim if @trial is some(current) { is_new(current.rules, @seen) and current.effort == @effort }
-
-// Whether a player could tell this game from each of those, by its squares, where its pieces start
-// or how it's played. A slip in `is_same_game` mustn't change the claims too, so that isn't called.
-pub spec fn is_new(game: Rules, seen: [Rules]) -> Bool {
-  every earlier in seen {
-    earlier.board.ground() != game.board.ground()
-      or earlier.board.starting_pieces(:gold) != game.board.starting_pieces(:gold)
-      or earlier.board.starting_pieces(:blue) != game.board.starting_pieces(:blue)
-      or (earlier.turn, earlier.capture, earlier.goal) != (game.turn, game.capture, game.goal)
-  }
-}
 
 pub fn Inventor.new(take seen: List<Rules>, effort: Effort, seed: u64) -> Inventor {
   claim result.seen == seen and result.effort == effort

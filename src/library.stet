@@ -2,7 +2,7 @@
 // given.
 import json { Json }
 import ./report { Game }
-import ./rules { Rules }
+import ./rules { Rules, is_new }
 
 pub data Favorite { name: Text, game: Game } where not name.is_blank(), "a name can't be blank"
 
@@ -45,6 +45,11 @@ pub fn Library.apply(edit self, change: Change) {
       :save(favorite) => @favorites.has(favorite)
       :delete(favorite) => not @favorites.has(favorite)
     }
+  }
+
+  // The seen games stay in order, and only a new one joins them.
+  claim if succeeds and change is :remember(game) {
+    is_new(game, old @seen) and @seen == old @seen + [game]
   }
 
   match change {

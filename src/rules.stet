@@ -96,3 +96,14 @@ pub fn Rules.is_same_game(self, other: Rules) -> Bool {
     and @goal == other.goal
     and @board.looks_like(other.board)
 }
+
+// Whether a player could tell this game from each of those, by its squares, where its pieces start
+// or how it's played. A slip in `is_same_game` mustn't change the claims too, so that isn't called.
+pub spec fn is_new(game: Rules, seen: [Rules]) -> Bool {
+  every earlier in seen {
+    earlier.board.ground() != game.board.ground()
+      or earlier.board.starting_pieces(:gold) != game.board.starting_pieces(:gold)
+      or earlier.board.starting_pieces(:blue) != game.board.starting_pieces(:blue)
+      or (earlier.turn, earlier.capture, earlier.goal) != (game.turn, game.capture, game.goal)
+  }
+}

@@ -4,7 +4,7 @@ import unicode
 import ./board { Side }
 import ./contest { Contest, Level }
 import ./inventor { Inventor }
-import ./library { Favorite }
+import ./library { AlreadySeen, Favorite }
 import ./recipes
 import ./report { Game }
 import ./rules { Rules, is_new }
@@ -78,17 +78,12 @@ pub fn App.work(edit self) {
 pub spec fn App.counts_as_seen(self, game: Rules) -> Bool { @shelf.contents.seen.has(game) }
 
 fn App.offer(edit self, game: Game) {
-  claim @counts_as_seen(game.rules)
+  claim @counts_as_seen(game.rules) or (@inventor is not none and @sitting == old @sitting)
 
   var notice = "This game is new. Press t to see how it was tested."
-  {
-    @shelf.change(:remember(game.rules))
-
-    // Another copy of the program may have given this game while this one was inventing it.
-    if @shelf.contents.seen.count(given => given.is_same_game(game.rules)) > 1 {
-      return @start_inventing()
-    }
-  } catch e {
+  @shelf.change(:remember(game.rules)) catch e {
+    // Another copy of the program gave this game while this one was inventing it.
+    if e is AlreadySeen(_) { return @start_inventing() }
     @shelf.remember_later(game.rules)
     notice = "Can't note that you've seen this game: {e}"
   }

@@ -12,7 +12,12 @@ pub Library is Json { is_saved = true }
 
 pub type Change = remember(Rules) | save(Favorite) | delete(Favorite)
 
+pub data AlreadySeen {}
 pub data NameTaken {}
+
+pub AlreadySeen is Shown {
+  fn text(self) -> LogLine { "that game has been given before" }
+}
 
 pub NameTaken is Shown {
   fn text(self) -> LogLine { "another favorite has that name" }
@@ -34,11 +39,14 @@ pub fn Library.apply(edit self, change: Change) {
   claim every saved in old @favorites { @favorites.has(saved) or @seen.has(saved.game.rules) }
   claim if fails { self == old self }
 
-  // A change is made, unless it would put a second game under one name.
-  claim fails
-    == (change is :save(new)
-      and not (old @favorites).has(new)
-      and (old @favorites).any(other => other.name == new.name))
+  // A change is made, unless it would list a game twice or put a second game under one name.
+  claim fails == match change {
+    :remember(game) => not is_new(game, old @seen)
+    :save(new) =>
+      not (old @favorites).has(new) and (old @favorites).any(other => other.name == new.name)
+    :delete(_) => false
+  }
+
   claim if succeeds {
     match change {
       :remember(game) => @seen.has(game)
@@ -53,7 +61,10 @@ pub fn Library.apply(edit self, change: Change) {
   }
 
   match change {
-    :remember(game) => @seen.push(game)
+    :remember(game) => {
+      if @seen.any(earlier => earlier.is_same_game(game)) { fail AlreadySeen {} }
+      @seen.push(game)
+    }
     :save(favorite) => {
       if @favorites.has(favorite) { return }
       if @favorites.any(other => other.name == favorite.name) { fail NameTaken {} }

@@ -34,14 +34,24 @@ pub fn Shelf.change(edit self, change: Change) {
   var latest = Library {}
   io.make_private_folders(@folder)
   io.update(file_in(@folder), wait: longest_wait, f: saved => {
-    latest = if saved is some(bytes) { json.decode_saved<Library>(bytes) } else { Library {} }
-    for game in @unwritten { latest.seen.push_unique(game) }
+    @contents = current_library(saved, @unwritten)  // Even if the change is refused.
+    latest = copy @contents
     latest.apply(change)
     json.encode(latest).into_bytes()
   })
 
   @contents = latest
   @unwritten.clear()
+}
+
+fn current_library(saved: [u8]?, unwritten: [Rules]) -> Library {
+  claim if succeeds {
+    every game in unwritten { result.seen.has(game) }
+  }
+
+  var found = if saved is some(bytes) { json.decode_saved<Library>(bytes) } else { Library {} }
+  for game in unwritten { found.seen.push_unique(game) }
+  found
 }
 
 // Counts a game as seen, and has it written with the next change that the disk takes.

@@ -1,3 +1,4 @@
+import io
 import system { FakeDisk }
 import tasks
 import ./board
@@ -28,6 +29,27 @@ test "on a full disk, play goes on with a warning and the game still counts as s
   expect state.sitting?.bout.game.rules == race and state.notice.contains("Can't note")
   state.start_inventing()
   expect state.inventor?.seen == [race]
+}
+
+// Holds the library's lock until it's dropped, as a copy does that has stalled in a save.
+fn stalled_save() -> system.OpenFile {
+  folder = io.Folder.open_or_create("games")
+  :ok(draft) = Disk.draft_in_turn(folder.handle, "library.json", :writable, none)
+    else panic("the lock is taken")
+  draft
+}
+
+test "the screen keeps moving while a game waits for a copy that has stalled in a save" {
+  set_time_limit(120s)
+  var state = launch()
+  _stalled = stalled_save()
+  while state.inventor is not none {
+    start = Clock.monotonic()
+    state.work()
+    expect Clock.monotonic() - start <= 250ms
+  }
+
+  expect state.sitting is not none and state.notice.contains("busy")
 }
 
 test "of several copies that invent the same game at once, one offers it and the rest go on" {

@@ -1,4 +1,5 @@
 // The program's state: the game on the table, and the one that's being invented.
+import io
 import random { Rng }
 import unicode
 import ./board { Side }
@@ -66,6 +67,10 @@ pub fn App.work(edit self) {
   claim before App.offer(_, game) {
     old @inventor is some(busy) and is_new(game.rules, busy.seen)
   }
+
+  // The screen stands still meanwhile, so a slice never waits long for another copy.
+  claim before io.update(_, _, wait, _) { wait <= 100ms }
+  claim io.update.calls.size <= 1
 
   if edit @inventor is some(busy) {
     game = busy.advance() else return

@@ -12,6 +12,9 @@ import ./rules { Rules, is_new }
 import ./shelf { Shelf }
 import ./trial { Effort }
 
+// How many slices a game waits for another copy's save, before it's played without being noted.
+const slices_to_wait = 10
+
 pub data Sitting { name: Text, bout: Contest }
 
 // What's asked before a match is abandoned.
@@ -29,6 +32,7 @@ pub type App {
   pub dialog: Dialog? = none,
   pub notice: Text = "",
   shelf: Shelf,
+  slices_waited: Size = 0,
   pub readonly effort: Effort,
   rng: Rng,
 }
@@ -49,6 +53,7 @@ pub fn App.start_inventing(edit self) {
     and (every saved in @shelf.contents.favorites { busy.seen.has(saved.game.rules) })
 
   @inventor = Inventor.new(@shelf.contents.given(), @effort, @rng.next())
+  @slices_waited = 0
 }
 
 // Goes back to the match that was left, if there is one.
@@ -83,12 +88,19 @@ pub fn App.work(edit self) {
 pub spec fn App.counts_as_seen(self, game: Rules) -> Bool { @shelf.contents.seen.has(game) }
 
 fn App.offer(edit self, game: Game) {
-  claim @counts_as_seen(game.rules) or (@inventor is not none and @sitting == old @sitting)
+  claim @counts_as_seen(game.rules) or @sitting == old @sitting
 
   var notice = "This game is new. Press t to see how it was tested."
   @shelf.change(:remember(game.rules)) catch e {
     // Another copy of the program gave this game while this one was inventing it.
     if e is AlreadySeen(_) { return @start_inventing() }
+
+    // The inventor keeps the game, and the next slice offers it again.
+    if e is io.Error { reason: :busy, .. } and @slices_waited < slices_to_wait {
+      @slices_waited += 1
+      return
+    }
+
     @shelf.remember_later(game.rules)
     notice = "Can't note that you've seen this game: {e}"
   }

@@ -52,10 +52,24 @@ test "the screen keeps moving while a game waits for a copy that has stalled in 
   expect state.sitting is not none and state.notice.contains("busy")
 }
 
+test "a game is still noted if another copy's save takes most of a second" {
+  set_time_limit(120s)
+  var state = launch()
+  stalled = stalled_save()
+  start = Clock.monotonic()
+  while Clock.monotonic() - start < 900ms { state.work() }
+  _ = take stalled
+  state.work()
+  expect launch().inventor?.seen == [state.sitting?.bout.game.rules else panic("there's no game")]
+}
+
 test "of several copies that invent the same game at once, one offers it and the rest go on" {
   offers = simulate(only: [], () => tasks.map([40, 50, 60], move_limit => {
     var state = launch()
-    state.offer(game_of(Rules { ..race, move_limit }))
+    while state.shelf.contents.seen.is_empty() {
+      state.offer(game_of(Rules { ..race, move_limit }))
+    }
+
     expect (state.sitting is none) == (state.inventor is not none)
     state.sitting is not none
   }))

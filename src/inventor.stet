@@ -18,10 +18,14 @@ pub type Inventor {
   pub readonly theme: Theme,
   pub readonly trial: Trial? = none,
   pub readonly rejections: List<Flaw> = [],
+  found: Game? = none,
   proposals: Size = 0,
   rng: Rng,
 }
   claim if @trial is some(current) { is_new(current.rules, @seen) and current.effort == @effort }
+  claim if @found is some(game) {
+    is_new(game.rules, @seen) and trial.passed_whole_trial(game, @effort)
+  }
 
 pub fn Inventor.new(take seen: List<Rules>, effort: Effort, seed: u64) -> Inventor {
   claim result.seen == seen and result.effort == effort
@@ -36,15 +40,17 @@ fn rested_theme(seen: [Rules], edit rng: Rng) -> Theme {
   recipes.pick(edit rng, Theme.all.filter(theme => not recent.has(theme)))
 }
 
-// Does one slice of work, and returns the game once there is one.
+// Does one slice of work, and returns the game once there is one. Later calls return it again.
 pub fn Inventor.advance(edit self) -> Game? {
   claim @seen == old @seen and @effort == old @effort
   claim if result is some(game) { is_new(game.rules, @seen) }
   claim if result is some(game) { trial.passed_whole_trial(game, @effort) }
 
+  if @found is not none { return @found }
+
   var current = @trial.take() else try @next_trial()
   match current.advance() {
-    some(:passed(game)) => return game
+    some(:passed(game)) => (@found, @trial) = (game, current)
     some(:rejected(flaw)) => {
       @rejections.push(flaw)
       @trial = @next_trial()
@@ -52,7 +58,7 @@ pub fn Inventor.advance(edit self) -> Game? {
     none => @trial = current
   }
 
-  none
+  @found
 }
 
 // Returns none if the candidate that was drawn isn't new.

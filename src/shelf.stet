@@ -4,8 +4,10 @@ import json
 import ./library { Change, Library }
 import ./rules { Rules }
 
-// A copy that was suspended in the middle of a save mustn't freeze this one's screen.
+// How long a change waits for another copy's, which may have stalled. A game is noted between two
+// frames of the inventing screen, so that gives up sooner, and is tried again.
 const longest_wait = 1s
+const longest_wait_to_note = 100ms
 
 pub type Shelf {
   folder: Path,
@@ -33,7 +35,8 @@ pub fn Shelf.change(edit self, change: Change) {
 
   var latest = Library {}
   io.make_private_folders(@folder)
-  io.update(file_in(@folder), wait: longest_wait, f: saved => {
+  patience = if change is :remember(_) { longest_wait_to_note } else { longest_wait }
+  io.update(file_in(@folder), wait: patience, f: saved => {
     @contents = current_library(saved, @unwritten)  // Even if the change is refused.
     latest = copy @contents
     latest.apply(change)

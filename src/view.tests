@@ -246,3 +246,9 @@ test "on a small screen, the rules scroll" {
   expect not rig.screen().contains("draw.")
   expect rig.press("\x1b[6~\x1b[6~").contains("draw.")
 }
+
+test "on a small screen, a favorite's rules scroll too" {
+  var rig = playing(race, (60, 18))
+  expect not rig.press("s\rf").contains("draw.")
+  expect rig.press("\x1b[6~\x1b[6~").contains("draw.")
+}

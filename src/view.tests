@@ -252,3 +252,13 @@ test "on a small screen, a favorite's rules scroll too" {
   expect not rig.press("s\rf").contains("draw.")
   expect rig.press("\x1b[6~\x1b[6~").contains("draw.")
 }
+
+test "paging down reaches the end of any rules, wherever they're shown" (seed: u64, size: u8) {
+  var rng = random.new(seed)
+  game = samples.any_rules(edit rng)
+  var rig = playing(game, (50 + size % 16 * 2, 14 + size / 16))
+  _ = rig.press(each("", "s\rf"))
+  ending = wording.describe(game).last()?.text.words().last() else panic("there are no rules")
+  expect rig.press("\x1b[6~".repeat(20)).contains(" {ending}")
+  expect rig.press("\x1b[5~".repeat(20)).contains("Play: Gold")
+}

@@ -3,6 +3,7 @@ import extra/term_ui as ui
 import extra/tui { Style }
 import ./app { App, Browsing, Naming }
 import ./game_view { key_row }
+import ./library { Favorite }
 
 const problem_style = Style { color: :red }
 
@@ -43,7 +44,7 @@ pub fn show_list(edit state: App, take browsing: Browsing) {
         width: :fixed(22),
         i => ui.label(favorites[i].name),
       )
-      game_view.show_rules(favorites[browsing.selected].game.rules)
+      show_rules_of(favorites[browsing.selected])
     })
 
     if not browsing.problem.is_empty() { ui.text(browsing.problem, style: problem_style) }
@@ -69,4 +70,9 @@ pub fn show_list(edit state: App, take browsing: Browsing) {
 
     state.dialog = :favorites(browsing)
   })
+}
+
+// Each favorite's rules open at their start, and get the paging keys before the list does.
+fn show_rules_of(favorite: Favorite) {
+  ui.component(favorite.name, () => game_view.show_rules(favorite.game.rules, takes_paging: true))
 }

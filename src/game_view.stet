@@ -28,8 +28,9 @@ pub fn show(now: Position, marks: Marks, extra_rows: Size, below_board: fn()) {
   }))
 }
 
-// On a terminal that's too small for them, Page Up and Page Down scroll the rules.
-pub fn show_rules(game: Rules) {
+// On a terminal that's too small for them, Page Up and Page Down scroll the rules. With
+// `takes_paging`, they do so even if a control that uses those keys has the focus.
+pub fn show_rules(game: Rules, takes_paging: Bool = false) {
   paragraphs = wording.describe(game).map(paragraph => runs_of(paragraph))
   ui.with_size((room, rows) => {
     columns = min(room, widest_rules)
@@ -40,7 +41,21 @@ pub fn show_rules(game: Rules) {
         for runs in paragraphs { ui.styled_text(runs) }
       })
     })
+
+    if takes_paging {
+      ui.intercept_keys(event => turn_page(event, max(rows - 1, 1)))
+    }
   })
+}
+
+fn turn_page(event: tui.Event, rows: Int) -> Bool {
+  match event {
+    :key(:page_down, _) => ui.scroll_by("rules", rows)
+    :key(:page_up, _) => ui.scroll_by("rules", -rows)
+    else => return false
+  }
+
+  true
 }
 
 fn runs_of(paragraph: wording.Paragraph) -> List<Run> {

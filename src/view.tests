@@ -249,8 +249,9 @@ test "on a small screen, the rules scroll" {
 
 test "on a small screen, a favorite's rules scroll too" {
   var rig = playing(race, (60, 18))
-  expect not rig.press("s\rf").contains("draw.")
+  expect not rig.press("s\rsb\rf").contains("draw.")
   expect rig.press("\x1b[6~\x1b[6~").contains("draw.")
+  expect rig.press("\x1b[B").contains("Play: Gold")
 }
 
 test "paging down reaches the end of any rules, wherever they're shown" (seed: u64, size: u8) {

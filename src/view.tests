@@ -1,5 +1,6 @@
 import random
 import system { FakeDisk }
+import ./board
 import ./recipes { Theme }
 import ./report
 import ./rules { Rules }
@@ -239,6 +240,19 @@ test "every word of the rules is on an 80 by 24 screen" {
     var rig = playing(game)
     expect beside_board(rig.screen()).contains(words)
   }
+}
+
+test "a side's numbers aren't cut off under a tall board" {
+  game = Rules {
+    board: board.Board { width: 7, height: 7 },
+    turn: :place_then_move(6, rules.Movement { gait: :rook }),
+    goal: :line(4),
+    move_limit: 60,
+    count: :largest_group,
+  }
+
+  var rig = playing(game)
+  expect not rig.screen().contains("…")
 }
 
 test "on a small screen, the rules scroll" {

@@ -1,6 +1,7 @@
 import random
 import system { FakeDisk }
 import ./board
+import ./commentary
 import ./recipes { Theme }
 import ./report
 import ./rules { Rules }
@@ -217,18 +218,20 @@ test "no keys break the screen, at any size" (choices: List<u8>, seed: u64, colu
   expect rig.state.sitting is not none
 }
 
-// The text to the right of the board, without its spaces.
-fn beside_board(screen: Str) -> Text {
+// The text in the board's column and the text to the right of it, without their spaces.
+fn halves(screen: Str) -> (Text, Text) {
   lines = screen.lines()
   (before, _) = lines[1].cut_text("Play:")
-  lines[1..]
-    .flat_map(
-      line => line.char_list()
-        .last_items(max(line.char_count() - before.char_count(), 0))
-        .map(char => "{char}")
-    )
-    .join("")
-    .replace(" ", "")
+  width = before.char_count()
+  var left = "", right = ""
+  for line in lines[1..] {
+    for column, char in line.char_list() {
+      if char == ' ' { continue }
+      if column < width { left.push_char(char) } else { right.push_char(char) }
+    }
+  }
+
+  (left, right)
 }
 
 test "every word of the rules is on an 80 by 24 screen" {
@@ -238,7 +241,30 @@ test "every word of the rules is on an 80 by 24 screen" {
     game = recipes.propose(Theme.all[index % Theme.all.size], edit rng)
     words = wording.describe(game).map(part => "{part.topic}:{part.text}").join("").replace(" ", "")
     var rig = playing(game)
-    expect beside_board(rig.screen()).contains(words)
+    expect halves(rig.screen()).1.contains(words)
+  }
+}
+
+test "the whole board and every number stay on an 80 by 24 screen, all through a match" {
+  set_time_limit(120s)
+  var rng = random.new(2)
+  for index in 0..300 {
+    var rig = playing(recipes.propose(Theme.all[index % Theme.all.size], edit rng))
+    loop {
+      (left, _) = halves(rig.screen())
+      edit current = rig.state.sitting else panic("there's a match")
+      edit bout = current.bout
+      now = bout.now()
+      expect left.contains("┘abcd") and left.contains("Movesplayed:{now.moves_played()}")
+      expect left.contains("(you){commentary.standing(now, :gold)}○".replace(" ", ""))
+      expect left.contains("(CPU){commentary.standing(now, :blue)}Moves".replace(" ", ""))
+      if now.is_over() { break }
+
+      bout.think(:novice)
+      bout.play_reply()
+      bout.jump_cursor()
+      if bout.is_players_turn() { bout.choose() }
+    }
   }
 }
 

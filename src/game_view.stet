@@ -12,7 +12,7 @@ pub const muted = Style { dim: true }
 // The rules keep at least this much room before the board gets larger.
 const rules_columns = 44
 const widest_rules = 72
-const narrowest_board = 28
+pub const narrowest_board = 28
 
 // `below_board` draws up to `extra_rows` rows under the board.
 pub fn show(now: Position, marks: Marks, extra_rows: Size, below_board: fn()) {

@@ -8,6 +8,7 @@ import ./commentary
 import ./contest { Contest, Level }
 import ./game_view { heading, key_row, muted }
 import ./grid { Direction }
+import ./position { Position }
 import ./recipes
 
 // Long enough to see one's own move before the board changes again.
@@ -38,8 +39,8 @@ pub fn show(current: Sitting, level: Level, notice: Str) {
     ui.label("Level: {level.title}")
   })
 
-  game_view.show(bout.now(), marks(bout), 3, () => {
-    for side in Side.all { show_standing(bout, side) }
+  game_view.show(bout.now(), marks(bout), standing_rows(bout) + 1, () => {
+    for side in Side.all { ui.styled_text(standing(bout, bout.now(), side)) }
     limit = if bout.now().rules.move_limit is some(most) { " of {most}" } else { "" }
     ui.label("  Moves played: {bout.now().moves_played()}{limit}", style: muted)
   })
@@ -78,12 +79,18 @@ fn marks(bout: Contest) -> Marks {
   }
 }
 
-fn show_standing(bout: Contest, side: Side) {
+fn standing(bout: Contest, now: Position, side: Side) -> List<Run> {
   who = if side == bout.player { "you" } else { "CPU" }
-  ui.styled_text([
+  [
     Run { text: "{symbol(side)} {side.title}", style: side_style(side) },
-    Run { text: " ({who}) {commentary.standing(bout.now(), side)}" },
-  ])
+    Run { text: " ({who}) {commentary.standing(now, side)}" },
+  ]
+}
+
+// The standings have the most parts at the start. Keeping that room keeps the board at one size.
+fn standing_rows(bout: Contest) -> Size {
+  start = Position.start(bout.game.rules)
+  Side.all.sum(side => tui.wrap(standing(bout, start, side), game_view.narrowest_board).size)
 }
 
 pub fn handle_keys(edit bout: Contest) {

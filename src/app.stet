@@ -139,6 +139,10 @@ pub fn App.favorites(self) -> [Favorite] { @shelf.contents.favorites }
 
 // Saves the game on the table. If nothing was typed, it keeps the name that it has.
 pub fn App.save_as(edit self, typed: Str) {
+  claim if succeeds {
+    @favorites().any(saved => old @sitting?.bout.game == saved.game)
+  }
+
   edit current = @sitting else panic("there's no game to save")
   trimmed = unicode.trim(typed)
   name: Text = if trimmed.is_blank() { current.name } else { trimmed }

@@ -109,7 +109,7 @@ pub fn Contest.take_back(edit self) {
   // It's the player's last move that's taken back, and the computer forgets its reply.
   claim fails == not (old @course).past.any(earlier => earlier.mover == @player)
   claim if succeeds {
-    @course.is_before_last_move(old @course, @player) and @computer is :waiting
+    @course.is_before_last_move(old @course, @player) and @computer is :waiting and @picked is none
   }
 
   if not @course.take_back(@player) { fail Refusal.no_move_yet }

@@ -20,6 +20,7 @@ pub fn History.new(game: Rules) -> History { History { now: Position.start(game)
 pub fn History.play(edit self, move: Move) -> Bool {
   claim result == (old @now).allows(move)
   claim if result { @past == old @past + [old @now] } else { self == old self }
+  claim if result { @now == (old @now).after(move) }
 
   if not @now.allows(move) { return false }
   @past.push(@now)

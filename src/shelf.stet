@@ -29,6 +29,7 @@ pub fn Shelf.open(folder: Path) -> Shelf {
 // Makes a change to what the file holds now. A file that can't be understood is left alone.
 pub fn Shelf.change(edit self, change: Change) {
   claim if succeeds and change is :remember(game) { @contents.seen.has(game) }
+  claim if succeeds and change is :save(favorite) { @contents.favorites.has(favorite) }
   claim every game in old @unwritten { @contents.seen.has(game) }
   claim if fails { @unwritten == old @unwritten }
   claim before io.update(_, _, wait, _) { wait <= 1s }

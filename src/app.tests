@@ -63,6 +63,17 @@ test "a game is still noted if another copy's save takes most of a second" {
   expect launch().inventor?.seen == [state.sitting?.bout.game.rules else panic("there's no game")]
 }
 
+test "each game gets the whole wait for a stalled copy" {
+  var state = launch()
+  _stalled = stalled_save()
+  for game in [race, three_in_a_row] {
+    start = Clock.monotonic()
+    while state.inventor is not none { state.offer(game_of(game)) }
+    expect 1s <= Clock.monotonic() - start <= 1.5s
+    state.start_inventing()
+  }
+}
+
 test "of several copies that invent the same game at once, one offers it and the rest go on" {
   offers = simulate(only: [], () => tasks.map([40, 50, 60], move_limit => {
     var state = launch()

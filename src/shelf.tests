@@ -46,6 +46,25 @@ test "a damaged file is reported and left alone" {
   expect io.read_text(file) == damaged
 }
 
+test "a file that can't be opened isn't taken for an empty library" {
+  var shelf = Shelf.open("games")
+  shelf.change(:save(favorite("a")))
+  Fs.denied = [file]
+  expect Shelf.open("games") fails io.Error { reason: :denied, .. }
+}
+
+test "a change keeps all of a large library" {
+  var rng = random.new(1)
+  seen = List.filled_by(2000, _ => samples.any_rules(edit rng))
+  favorites = List.filled_by(200, i => Favorite { name: "{i}", game: game_of(seen[i]) })
+  io.make_private_folders("games")
+  io.save(file, json.encode(Library { favorites, seen }))
+
+  var shelf = Shelf.open("games")
+  shelf.change(:save(favorite("new")))
+  expect Shelf.open("games").contents == Library { favorites: favorites + [favorite("new")], seen }
+}
+
 test "copies that save at the same time keep each other's games" {
   simulate(only: [], () => {
     _ = tasks.map(["a", "b", "c"], name => {

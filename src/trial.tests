@@ -60,6 +60,29 @@ test "against random moves, the thinker plays each side equally and only its own
   expect trial.report.skill == report.Skill { games: 16, thinker_wins: 8 }
 }
 
+test "a copycat that always draws hasn't been beaten" {
+  drawn = Rules { ..filling, stuck: :skips, count: :pieces }
+  expect finish(trial_from(:mirroring, drawn)) == :rejected(:copyable)
+}
+
+test "a round's results are those of its own games, each counted once" {
+  stage = each(Stage.quick_play, :deep_play)
+  var trial = trial_from(:hunt, avoidance)
+  while trial.stage is :hunt { _ = trial.advance() }
+  if stage is :quick_play { trial = Trial.new(avoidance, brief, 1) }
+
+  trial.start_round()
+  for edit game in trial.tables {
+    while not game.now.is_over() { game.advance() }
+  }
+
+  ends = trial.tables.map(game => game.now)
+  expect trial.advance_tables()
+  tally = if stage is :quick_play { trial.report.quick } else { trial.report.deep }
+  expect tally.games() == 16 and tally.moves == ends.sum(end => end.moves_played())
+  expect tally.gold_wins == ends.count(end => end.outcome?.winner == :gold)
+}
+
 test "a forced win is rejected, even if self-play didn't show it" {
   expect finish(trial_from(:hunt, three_in_a_row)) == :rejected(:forced_win)
 }

@@ -54,6 +54,12 @@ test "keys pick a piece, show its moves, play one and take it back" {
   expect rig.press("uj") == opening
 }
 
+test "a capture is marked before it's played, and afterward" {
+  var rig = playing(Rules { ..race, turn: :place(:anywhere), capture: :converting, goal: none })
+  expect rig.press("").contains("5 │ ○ │ ○ │×○×│ ○ │ ○ │")
+  expect rig.press(" ").contains("5 │ ○ │ ○ │'●'│ ○ │ ○ │")
+}
+
 test "a key that can't be obeyed says why, until the next key" {
   var rig = playing(race)
   expect rig.press("u").contains("You have no move to take back.")
@@ -70,7 +76,9 @@ test "keys work while the computer thinks" {
 
 test "a rematch swaps the sides" {
   var rig = playing(race)
-  expect rig.press("r").contains("You are Blue.")
+  swapped = rig.press("r")
+  expect swapped.contains("You are Blue.")
+  expect swapped.contains("Gold (CPU)") and swapped.contains("Blue (you)")
   rig.wait_for("Gold played")
 }
 

@@ -44,12 +44,13 @@ connection, racing, hunting, gathering, territory or blockade. A candidate is re
 - games average under 12 moves or under one capture (if it has captures), or its goal decides under
   half of them.
 
-A trial is a sample of modest play. A game that passes may still favor one side between experts.
+A trial is a sample of modest play. About one game in ten that passes still favors one side heavily
+at the Strong level.
 
 ## What's proved
 - No match lasts more than 80 moves, whatever its rules, and its rules never change.
-- Taking a move back restores exactly the position before your last move, and drops any reply that
-  the computer was preparing.
+- Taking a move back restores exactly the position before your last move, puts down any piece that
+  you had picked, and drops any reply that the computer was preparing.
 - A game only comes to the table if it passed its trial, or is one of your favorites, which aren't
   tried again. The program's trial is at least as large as the one above. For a game that passed:
   - Neither side can force a win in the first 8 moves. This is proved of the game as the program
@@ -63,13 +64,16 @@ A trial is a sample of modest play. A game that passes may still favor one side 
   - Its trial games were played by its own rules, and your match is played by the rules that the
     report is about. Who plays the trial games, how long they really think, and adding up each
     round's results are only tested.
-- Inventing starts with a list of every game that the program has read as seen or saved, or has
-  failed to note. The game that it finds differs from each of those in its board, setup, turn,
-  capture or goal. An offered game is added to the seen games, at least for this run. Reading them
-  from the file, and noticing a game that another copy has just given, are only tested.
-- A change to the library loses no favorite but the one that it deletes, and only one function
-  writes to the disk. That it writes the changed library, and that the favorite you selected is the
-  one that's deleted, are only tested.
+- Inventing starts with a list of every game that was seen or saved when the library was last read,
+  and every game that's still waiting to be noted. The game that it finds differs from each of those
+  in its squares, starting pieces, turn, capture or goal. An offered game is added to the seen games,
+  and the library refuses one that it already has. That the file is read correctly, and that
+  inventing starts again after such a refusal, are only tested.
+- A change to the library loses no seen game, and no favorite but the one that it deletes, which
+  stays seen. A save adds the game that's on the table, and only one function writes to the disk.
+  That it writes the changed library, and that the favorite you selected is the one that's deleted,
+  are only tested.
+- A slice of inventing changes the library at most once, and waits at most 100 ms for another copy.
 
 The proofs are about calls that return. They don't rule out a panic, or show that a game is ever
 found, and they stop short of what's drawn on the screen.
@@ -83,10 +87,11 @@ found, and they stop short of what's drawn on the screen.
   the starting board, has to agree on every legal move and result in 1,500 random games. That test
   also shows that a match that isn't over has a move to make.
 - A fair game passes its trial, and a bad one is rejected for the right reason.
-- The screens and keys, the trial results that are shown, each level's playouts, and that the rules
-  fit on 80 by 24.
+- The screens and keys, the trial results that are shown, each level's playouts, and that the rules,
+  the board and the sides' numbers fit on 80 by 24.
 - The screen never stands still for more than half a second, apart from the computer's deliberate
-  pause before a move, while the built program invents one game and plays it at Master. If another
-  copy stalls in the middle of a save, this one can wait up to a second for it.
+  pause before a move, while the built program invents one game and plays it at Master. It does
+  stand still while the library is written, so a very slow disk can hold it for longer, and saving
+  or deleting a favorite can wait a second for a copy that has stalled.
 - Favorites survive crashes, power cuts and several copies saving at once. A file that was saved by
   this version, with every ingredient in it, still gives the same boards and rules.

@@ -39,7 +39,7 @@ connection, racing, hunting, gathering, territory or blockade. A candidate is re
 - in 32 deeper games (1,200 playouts or more), one side takes over 66% of the wins, or over 25% are
   drawn;
 - either side can force a win in the first 8 moves, or there are too many lines to rule that out;
-- a player who mirrors the other's moves loses fewer than 2 of 16 games;
+- a player who mirrors the other's moves loses fewer than 4 of 16 games;
 - thinking beats random moves in under 80% of 32 games;
 - games average under 12 moves or under one capture (if it has captures), or its goal decides under
   half of them.
@@ -60,7 +60,7 @@ at the Strong level.
     and a quarter of the deeper ones were drawn. Both rounds met the limits above on length,
     captures and the goal.
   - Its report has thinking beat random moves in 80% or more of 32 games, and the best copycat lose
-    2 or more in a round of at most 16.
+    4 or more in a round of at most 16.
   - Its trial games were played by its own rules, and your match is played by the rules that the
     report is about. Who plays the trial games, how long they really think, and adding up each
     round's results are only tested.

@@ -6,7 +6,7 @@ pub table Flaw | text: Str {
   lopsided     | "one side wins too often"
   drawish      | "too many draws"
   forced_win   | "a quick forced win"
-  copyable     | "mirroring can't be beaten"
+  copyable     | "mirroring does too well"
   too_short    | "over too soon"
   idle_rule    | "a rule hardly matters"
   mostly_luck  | "thinking doesn't help"
@@ -22,7 +22,7 @@ pub const quick_limits = Limits { lead: 60, draws: 20 }
 pub const deep_limits = Limits { lead: 66, draws: 25 }
 
 pub const min_average_moves = 12
-pub const min_copycat_losses = 2
+pub const min_copycat_losses = 4
 pub const min_percent_against_random = 80
 
 // The results of games in which both sides thought for `playouts` before each move.

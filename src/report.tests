@@ -43,6 +43,20 @@ test "early results get the benefit of the doubt" {
 expect Skill { games: 10, thinker_wins: 8 }.flaw() is none
 expect Skill { games: 10, thinker_wins: 7 }.flaw() == :mostly_luck
 
+// What's said of copycats that lose this many of their 16 games each.
+fn complaint_about(losses: List<u16>) -> Str? {
+  var copycats = Mirroring {}
+  for lost in losses { copycats.add_way(16, lost) }
+  copycats.flaw()?.text
+}
+
+test complaint_about {
+  [9, 3, 12, 16] => "mirroring does too well"
+  [9, 4, 12, 16] => none
+  [3, 9, 12, 16] => "mirroring does too well"
+  [9, 12, 16, 2] => "mirroring does too well"
+}
+
 test "each result is counted under its own name" {
   var tally = Tally { playouts: 1 }
   tally.add(played(three_in_a_row, "a1 a2 b1 b2 c1"))

@@ -103,7 +103,7 @@ pub type Trial {
 
   claim if @stage is :hunt { @tables.is_empty() }
 
-  // A copycat has to lose 2 games of each round, so a larger round would make that easier.
+  // A copycat has to lose 4 games of each round, so a larger round would make that easier.
   claim @tables.size <= 16 and @report.mirroring.games_each_way <= 16
 
 // What a report shows of a stage that was finished and passed. The limits are README.md's, and are
@@ -117,7 +117,7 @@ pub spec fn has_passed(stage: Stage, game: Rules, found: Report, effort: Effort)
     :mirroring => found.mirroring.games >= 64
       and found.mirroring.games_each_way <= 16
       and found.mirroring.fewest_losses is some(losses)
-      and losses >= 2
+      and losses >= 4
     :skill => found.skill.games >= effort.skill_games
       and 5 * found.skill.thinker_wins >= 4 * found.skill.games
     :hunt => found.safe_moves == effort.horizon

@@ -26,6 +26,7 @@ fn trial_from(stage: Stage, game: Rules, effort: Effort = brief) -> Trial {
 
 const filling = Rules { board: Board { width: 4, height: 4 }, turn: :place(:anywhere) }
 const avoidance = Rules { ..filling, board: Board { width: 5, height: 5 }, goal: :avoid_line(3) }
+const fair = Rules { ..avoidance, turn: :place(:in_line) }
 
 test "a game that one side always wins is rejected" {
   expect verdict(Rules { ..filling, stuck: each(:loses, :wins) }) == :rejected(:lopsided)
@@ -63,6 +64,16 @@ test "against random moves, the thinker plays each side equally and only its own
 test "a copycat that always draws hasn't been beaten" {
   drawn = Rules { ..filling, stuck: :skips, count: :pieces }
   expect finish(trial_from(:mirroring, drawn)) == :rejected(:copyable)
+}
+
+test "a copycat that loses only 3 of its 16 games ends the trial" {
+  var trial = Trial.new(avoidance, brief, 1)
+  loop {
+    if trial.advance() is some(found) {
+      expect found == :rejected(:copyable) and trial.report.mirroring.fewest_losses == 3
+      return
+    }
+  }
 }
 
 test "a round's results are those of its own games, each counted once" {
@@ -108,8 +119,8 @@ test "a game is rejected if the search for a forced win can't be finished" {
 
 test "a fair game passes, with a report of all that was played" {
   set_time_limit(120s)
-  :passed(game) = verdict(avoidance) else panic("it was rejected")
-  expect game.rules == avoidance
+  :passed(game) = verdict(fair) else panic("it was rejected")
+  expect game.rules == fair
   expect (game.report.quick.games(), game.report.skill.games, game.report.deep.games())
     == (48, 16, 16)
   expect game.report.safe_moves == 5 and game.report.positions_searched > 0
@@ -117,7 +128,7 @@ test "a fair game passes, with a report of all that was played" {
 
 test "each stage has its own players, and every way of mirroring is tried" {
   set_time_limit(120s)
-  var trial = Trial.new(avoidance, brief, 1), players = List<(Stage, Pairing)>()
+  var trial = Trial.new(fair, brief, 1), players = List<(Stage, Pairing)>()
   while trial.advance() is none {
     for each in trial.tables { players.push_unique((trial.stage, each.pairing)) }
   }

@@ -66,9 +66,11 @@ at the Strong level.
     round's results are only tested.
 - Inventing starts with a list of every game that was seen or saved when the library was last read,
   and every game that's still waiting to be noted. The game that it finds differs from each of those
-  in its squares, starting pieces, turn, capture or goal. An offered game is added to the seen games,
-  and the library refuses one that it already has. That the file is read correctly, and that
-  inventing starts again after such a refusal, are only tested.
+  in its turn, capture or goal, or else in its squares or starting pieces, however the board is turned
+  or flipped. Where the turn or the goal names a direction, the boards differ as they lie. An offered
+  game is added to the seen games, and the library refuses one just if it already has it in that
+  sense. That the file is read correctly, and that inventing starts again after such a refusal, are
+  only tested.
 - A change to the library loses no seen game, and no favorite but the one that it deletes, which
   stays seen. A save adds the game that's on the table, and only one function writes to the disk.
   That it writes the changed library, and that the favorite you selected is the one that's deleted,

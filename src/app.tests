@@ -2,7 +2,7 @@ import io
 import system { FakeDisk }
 import tasks
 import ./board
-import ./samples { brief, game_of, race, three_in_a_row }
+import ./samples { brief, game_of, isolation, race, three_in_a_row }
 
 with Fs, Disk, FileInfo, FileControl = FakeDisk.new()
 
@@ -94,6 +94,13 @@ test "a game that two copies invent takes one place among the last four" {
   first.offer(game_of(race))
   second.offer(game_of(Rules { ..race, move_limit: 50 }))
   expect second.sitting is none and second.inventor?.seen == [three_in_a_row, race]
+}
+
+test "a game isn't offered if another copy has just given it on its side" {
+  var first = launch(), second = launch()
+  first.offer(game_of(isolation))
+  second.offer(game_of(Rules { ..isolation, board: board.Board { width: 6, height: 5 } }))
+  expect second.sitting is none and second.inventor?.seen == [isolation]
 }
 
 test "a favorite isn't offered as new, even if it couldn't be noted as seen" {

@@ -1,5 +1,5 @@
 // The board that a game is played on, and the pieces that it starts with.
-import ./grid { Extent, Squares, only, square_at, whole_column, whole_row }
+import ./grid { Extent, Square, Squares, only, square_at, whole_column, whole_row }
 
 // Gold always moves first, and its home is the bottom of the board.
 pub table Side | title: Str {
@@ -68,6 +68,72 @@ pub fn Board.looks_like(self, other: Board) -> Bool {
   @ground() == other.ground()
     and @starting_pieces(:gold) == other.starting_pieces(:gold)
     and @starting_pieces(:blue) == other.starting_pieces(:blue)
+}
+
+// The ways to turn or flip a board. Columns and rows are flipped first, and then swapped.
+pub table Turning  | flips_columns: Bool | flips_rows: Bool | swaps: Bool {
+  unmoved          | false               | false            | false
+  clockwise        | true                | false            | true
+  half_turn        | true                | true             | false
+  anticlockwise    | false               | true             | true
+  left_right       | true                | false            | false
+  top_bottom       | false               | true             | false
+  rising_diagonal  | false               | false            | true
+  falling_diagonal | true                | true             | true
+}
+
+// Whether turning this board that way gives the other's squares, and each side's starting pieces.
+pub fn Board.turns_into(self, other: Board, way: Turning) -> Bool {
+  claim result == @is_turned_into(other, way)
+
+  size = if way.swaps { (@height, @width) } else { (@width, @height) }
+  if size != (other.width, other.height) { return false }
+  for row in 0..@height {
+    for column in 0..@width {
+      across = if way.flips_columns { @width - 1 - column } else { column }
+      up = if way.flips_rows { @height - 1 - row } else { row }
+      twin = if way.swaps { square_at(up, across) } else { square_at(across, up) }
+      if @contents(square_at(column, row)) != other.contents(twin) { return false }
+    }
+  }
+
+  true
+}
+
+// Whether a square is part of the board, whether Gold starts on it, and whether Blue does.
+fn Board.contents(self, square: Square) -> (Bool, Bool, Bool) {
+  (
+    grid.has(@ground(), square),
+    grid.has(@starting_pieces(:gold), square),
+    grid.has(@starting_pieces(:blue), square),
+  )
+}
+
+// What `turns_into` means, for claims. Each way is written out, so that a slip in the table doesn't
+// change them too.
+pub spec fn Board.is_turned_into(self, other: Board, way: Turning) -> Bool {
+  is_on_side = way is :clockwise | :anticlockwise | :rising_diagonal | :falling_diagonal
+  (other.width, other.height) == (if is_on_side { (@height, @width) } else { (@width, @height) })
+    and every row in 0..@height {
+      every column in 0..@width {
+        (from_right, from_top) = (@width - 1 - column, @height - 1 - row)
+        here = square_at(column, row)
+        there = match way {
+          :unmoved => here
+          :clockwise => square_at(row, from_right)
+          :half_turn => square_at(from_right, from_top)
+          :anticlockwise => square_at(from_top, column)
+          :left_right => square_at(from_right, row)
+          :top_bottom => square_at(column, from_top)
+          :rising_diagonal => square_at(row, column)
+          :falling_diagonal => square_at(from_top, from_right)
+        }
+
+        grid.has(@ground(), here) == grid.has(other.ground(), there) and every side: Side {
+          grid.has(@starting_pieces(side), here) == grid.has(other.starting_pieces(side), there)
+        }
+      }
+    }
 }
 
 const even_columns: Squares = 0x5555_5555_5555_5555

@@ -24,6 +24,26 @@ test "a candidate that was seen isn't tried, even if it would end differently" {
   expect second.next_trial() is none and second.next_trial() is not none
 }
 
+test "a candidate isn't tried if it was seen on its side" {
+  var tried = 0
+  for seed in 0..200 {
+    var first = Inventor.new([], brief, u64(seed))
+    var second = copy first
+    drawn = first.next_trial()?.rules else panic("nothing has been seen")
+    field = drawn.board
+    if drawn.turn != :place(:anywhere) or field.width == field.height { continue }
+    second.seen.push(Rules {
+      ..drawn,
+      board: board.Board { ..field, width: field.height, height: field.width },
+    })
+
+    expect second.next_trial() is none
+    tried += 1
+  }
+
+  expect tried > 0
+}
+
 test "a game isn't new if another setup puts its pieces on the same squares" {
   // With the corners gone, a row of four has just the two squares that a pair stands on.
   field = board.Board { width: 4, height: 5, shape: :no_corners, setup: :home_rows }

@@ -1,6 +1,6 @@
 // The ingredients that a game is made from. src/wording.stet says what each one means to a player,
 // and src/position.stet enforces it.
-import ./board { Board }
+import ./board { Board, Turning }
 
 // Which empty squares may take a new piece.
 pub type Placing = anywhere | lowest | touching_own | touching_enemy | apart_from_own | in_line
@@ -91,19 +91,40 @@ pub fn suits(capture: Capture, turn: Turn) -> Bool {
 
 // Whether a player would call these the same game, even if they end a little differently.
 pub fn Rules.is_same_game(self, other: Rules) -> Bool {
+  claim result == not can_tell_apart(self, other)
+
   @turn == other.turn
     and @capture == other.capture
     and @goal == other.goal
-    and @board.looks_like(other.board)
+    and (@board.looks_like(other.board)
+      or (not @names_direction() and Turning.all.any(way => @board.turns_into(other.board, way))))
+}
+
+// Whether the game would play differently if its board were turned or flipped.
+fn Rules.names_direction(self) -> Bool {
+  @turn is :place(:lowest) | :place_or_move(:lowest, _)
+    or @turn.movement()?.gait == :forward
+    or @goal is some(:reach | :connect)
 }
 
 // Whether a player could tell this game from each of those, by its squares, where its pieces start
 // or how it's played. A slip in `is_same_game` mustn't change the claims too, so that isn't called.
 pub spec fn is_new(game: Rules, seen: [Rules]) -> Bool {
-  every earlier in seen {
-    earlier.board.ground() != game.board.ground()
-      or earlier.board.starting_pieces(:gold) != game.board.starting_pieces(:gold)
-      or earlier.board.starting_pieces(:blue) != game.board.starting_pieces(:blue)
-      or (earlier.turn, earlier.capture, earlier.goal) != (game.turn, game.capture, game.goal)
+  every earlier in seen { can_tell_apart(earlier, game) }
+}
+
+spec fn can_tell_apart(earlier: Rules, game: Rules) -> Bool {
+  differs_as_it_lies = earlier.board.ground() != game.board.ground()
+    or earlier.board.starting_pieces(:gold) != game.board.starting_pieces(:gold)
+    or earlier.board.starting_pieces(:blue) != game.board.starting_pieces(:blue)
+  has_direction = game.goal == :reach or game.goal == :connect or match game.turn {
+    :place(placing) => placing is :lowest
+    :move(movement) | :place_then_move(_, movement) => movement.gait is :forward
+    :place_or_move(placing, movement) => placing is :lowest or movement.gait is :forward
   }
+
+  (earlier.turn, earlier.capture, earlier.goal) != (game.turn, game.capture, game.goal)
+    or (differs_as_it_lies
+      and (has_direction
+        or every way: Turning { not earlier.board.is_turned_into(game.board, way) }))
 }

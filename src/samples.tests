@@ -125,3 +125,9 @@ pub const race = Rules {
   goal: :reach,
   move_limit: 60,
 }
+
+// Each side adds two queens, which leave holes behind them.
+pub const isolation = Rules {
+  board: Board { width: 5, height: 6 },
+  turn: :place_then_move(2, rules.Movement { gait: :queen, crumbles: true }),
+}

@@ -13,6 +13,7 @@ test "a game is offered with the results of a whole trial" {
   game = invent([], 1)
   expect game.report.quick.games() == brief.quick_games
     and game.report.deep.games() == brief.deep_games
+    and game.report.strong?.games() == brief.strong_games
   expect game.report.mirroring.games > 0 and game.report.safe_moves == brief.horizon
 }
 

@@ -31,5 +31,5 @@ fn mark(now: Position, square: grid.Square) -> Str {
 test "favorites that were saved earlier are still the same games, with the same results" {
   favorites = json.decode_saved<Library>(saved_file).favorites
   expect favorites.map(saved => page(saved)).join("\n") == saved_pages.utf8()
-  for saved in favorites { expect saved.game == samples.game_of(saved.game.rules) }
+  for saved in favorites { expect saved.game == samples.older_game_of(saved.game.rules) }
 }

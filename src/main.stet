@@ -19,6 +19,8 @@ claim before App.new(_, effort, _) {
     and effort.quick_playouts >= 150
     and effort.deep_games >= 32
     and effort.deep_playouts >= 1200
+    and effort.strong_games >= 32
+    and effort.strong_playouts >= 4000
     and effort.skill_games >= 32
     and effort.horizon >= 8
 }

@@ -18,7 +18,8 @@ pub data Limits { lead: u8, draws: u8 }
 
 pub const quick_limits = Limits { lead: 60, draws: 20 }
 
-// There are fewer of these games, so their results vary more by chance.
+// For the deeper round and the one at Strong. Those have fewer games, so their results vary more by
+// chance.
 pub const deep_limits = Limits { lead: 66, draws: 25 }
 
 pub const min_average_moves = 12
@@ -121,6 +122,7 @@ pub fn Mirroring.flaw(self) -> Flaw? {
 pub data Report {
   quick: Tally,
   deep: Tally,
+  strong: Tally? = none,  // none for a favorite that was saved before trials had this round
   skill: Skill = Skill {},
   mirroring: Mirroring = Mirroring {},
   safe_moves: u8 = 0,            // neither side can force a win within this many
@@ -129,4 +131,5 @@ pub data Report {
 
 // A game that has passed its trial.
 pub data Game { rules: Rules, report: Report }
-  where report.quick.games() > 0 and report.deep.games() > 0, "this game's trial has no results"
+  where report.quick.games() > 0 and report.deep.games() > 0, "this game's trial has no results",
+    report.strong?.games() != 0, "this game's round at Strong has no results"

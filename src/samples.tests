@@ -23,6 +23,8 @@ pub const brief = Effort {
   skill_games: 16,
   deep_games: 16,
   deep_playouts: 60,
+  strong_games: 16,
+  strong_playouts: 90,
   horizon: 5,
 }
 
@@ -110,12 +112,26 @@ pub fn game_of(game: Rules) -> report.Game {
         captures: 96,
         ended_by_goal: 31,
       },
+      strong: report.Tally {
+        playouts: 4000,
+        gold_wins: 18,
+        blue_wins: 12,
+        draws: 2,
+        moves: 800,
+        captures: 100,
+        ended_by_goal: 30,
+      },
       skill: report.Skill { games: 32, thinker_wins: 31 },
       mirroring: report.Mirroring { games: 64, games_each_way: 16, fewest_losses: 9 },
       safe_moves: 8,
       positions_searched: 12_345,
     },
   }
+}
+
+// The same, as it was saved before trials had a round at Strong.
+pub fn older_game_of(game: Rules) -> report.Game {
+  report.Game { rules: game, report: report.Report { ..game_of(game).report, strong: none } }
 }
 
 pub const race = Rules {

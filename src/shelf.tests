@@ -38,8 +38,12 @@ test "a damaged file is reported and left alone" {
   var shelf = Shelf.open("games")
   shelf.change(:save(favorite("a")))
   good = io.read_text(file)
-  damaged =
-    each(good[..40], good.replace(`"width":5`, `"width":9`), good.replace(`"move_limit":60,`, ""))
+  damaged = each(
+    good[..40],
+    good.replace(`"width":5`, `"width":9`),
+    good.replace(`"move_limit":60,`, ""),
+    good.replace(`"gold_wins":18,"blue_wins":12,"draws":2,`, ""),
+  )
   io.save(file, damaged)
   expect Shelf.open("games") fails json.Error { .. }
   expect shelf.change(:save(favorite("b"))) fails json.Error { .. }

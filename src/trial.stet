@@ -16,7 +16,9 @@ pub data Effort {
   skill_games: u8 = 32,
   deep_games: u8 = 32,
   deep_playouts: u16 = 1200,  // or more, for a short game
-  horizon: u8 = 8,            // how many moves a win has to take, not to count as quick
+  strong_games: u8 = 32,
+  strong_playouts: u16 = 4000,
+  horizon: u8 = 8,  // how many moves a win has to take, not to count as quick
   max_positions: Size = 30_000_000,
 }
 
@@ -34,6 +36,7 @@ pub table Stage | title: Str {
   skill         | "Against random moves"
   hunt          | "Search for a forced win"
   deep_play     | "Deeper self-play"
+  strong_play   | "Self-play at Strong"
 }
 
 pub type Verdict = passed(Game) | rejected(Flaw)
@@ -95,10 +98,14 @@ pub type Trial {
   claim @hunt.is_sound()
   claim @report.quick.playouts == @effort.quick_playouts
   claim @report.deep.playouts >= @effort.deep_playouts
+  claim @report.strong is some(strong) and strong.playouts == @effort.strong_playouts
   claim every each in @tables {
     each.now.rules == @rules
-      and each.playouts
-        == if @stage is :deep_play { @report.deep.playouts } else { @report.quick.playouts }
+      and each.playouts == match @stage {
+        :deep_play => @report.deep.playouts
+        :strong_play => @effort.strong_playouts
+        else => @report.quick.playouts
+      }
   }
 
   claim if @stage is :hunt { @tables.is_empty() }
@@ -127,6 +134,11 @@ pub spec fn has_passed(stage: Stage, game: Rules, found: Report, effort: Effort)
       and found.deep.playouts >= effort.deep_playouts
       and found.deep.is_even(4, 4)
       and found.deep.is_lively(game)
+    :strong_play => found.strong is some(strong)
+      and strong.games() >= effort.strong_games
+      and strong.playouts >= effort.strong_playouts
+      and strong.is_even(4, 4)
+      and strong.is_lively(game)
   }
 }
 
@@ -143,10 +155,15 @@ pub fn Trial.new(game: Rules, effort: Effort, seed: u64) -> Trial {
     report: Report {
       quick: Tally { playouts: effort.quick_playouts },
       deep: Tally { playouts: effort.deep_playouts },
+      strong: Tally { playouts: effort.strong_playouts },
     },
     hunt: Hunt.new(Position.start(game), effort.horizon),
     rng: random.new(seed),
   }
+}
+
+fn Trial.strong(self) -> Tally {
+  @report.strong else panic("every trial has a round at Strong")
 }
 
 // One of the games that are being played, for the player to watch.
@@ -165,6 +182,7 @@ pub fn Trial.progress(self, stage: Stage) -> (Size, Size) {
     :skill => (@report.skill.games, @effort.skill_games)
     :hunt => (@hunt.positions, @effort.max_positions)
     :deep_play => (@report.deep.games(), @effort.deep_games)
+    :strong_play => (@strong().games(), @effort.strong_games)
   }
 }
 
@@ -183,13 +201,15 @@ pub fn Trial.advance(edit self) -> Verdict? {
   flaw = match @stage {
     :quick_play => @report.quick.flaw(@rules, report.quick_limits, doubt)
     :deep_play => @report.deep.flaw(@rules, report.deep_limits, doubt)
+    // This round isn't cut short, since a bad first half can still end within the limits.
+    :strong_play => if done < total { none } else { @strong().flaw(@rules, report.deep_limits, 0) }
     :mirroring => @report.mirroring.flaw()
     :skill | :hunt => if done < total { none } else { @report.skill.flaw() }
   }
 
   if flaw is some(found) { return :rejected(found) }
   if done < total { return none }
-  if @stage is :deep_play { return :passed(Game { rules: @rules, report: @report }) }
+  if @stage is :strong_play { return :passed(Game { rules: @rules, report: @report }) }
   @stage = Stage.all[Int(@stage) + 1]
   none
 }
@@ -233,6 +253,11 @@ fn Trial.advance_tables(edit self) -> Bool {
   match @stage {
     :quick_play => for each in @tables { @report.quick.add(each.now) }
     :deep_play => for each in @tables { @report.deep.add(each.now) }
+    :strong_play => {
+      var strong = @strong()
+      for each in @tables { strong.add(each.now) }
+      @report.strong = strong
+    }
     :mirroring => @report.mirroring.add_way(games, thinker_wins)
     :skill => {
       @report.skill.games += games
@@ -252,11 +277,15 @@ fn Trial.start_round(edit self) {
   for index in done..min(done + tables_at_once, total) {
     @tables.push(Table {
       now: Position.start(@rules),
-      playouts: if @stage is :deep_play { @report.deep.playouts } else { @report.quick.playouts },
+      playouts: match @stage {
+        :deep_play => @report.deep.playouts
+        :strong_play => @strong().playouts
+        :quick_play | :mirroring | :skill | :hunt => @report.quick.playouts
+      },
       pairing: match @stage {
         :skill => :random(Side.all[index % 2])
         :mirroring => :copying(Copycat.all[index / tables_at_once])
-        :quick_play | :deep_play | :hunt => :both_think
+        :quick_play | :deep_play | :strong_play | :hunt => :both_think
       },
       rng: random.new(@rng.next()),
     })

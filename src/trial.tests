@@ -1,4 +1,5 @@
 import ./board { Board }
+import ./contest
 import ./rules { Movement }
 import ./samples { brief, game_of, three_in_a_row }
 
@@ -21,6 +22,8 @@ fn trial_from(stage: Stage, game: Rules, effort: Effort = brief) -> Trial {
 
   if Int(stage) > Int(Stage.mirroring) { found.mirroring = passed.mirroring }
   if Int(stage) > Int(Stage.skill) { found.skill = passed.skill }
+  if Int(stage) > Int(Stage.hunt) { found.safe_moves = effort.horizon }
+  if Int(stage) > Int(Stage.deep_play) { found.deep = passed.deep }
   Trial { ..fresh, stage, report: found }
 }
 
@@ -77,10 +80,11 @@ test "a copycat that loses only 3 of its 16 games ends the trial" {
 }
 
 test "a round's results are those of its own games, each counted once" {
-  stage = each(Stage.quick_play, :deep_play)
+  stage = each(Stage.quick_play, :deep_play, :strong_play)
   var trial = trial_from(:hunt, avoidance)
   while trial.stage is :hunt { _ = trial.advance() }
   if stage is :quick_play { trial = Trial.new(avoidance, brief, 1) }
+  if stage is :strong_play { trial = trial_from(stage, avoidance) }
 
   trial.start_round()
   for edit game in trial.tables {
@@ -89,9 +93,61 @@ test "a round's results are those of its own games, each counted once" {
 
   ends = trial.tables.map(game => game.now)
   expect trial.advance_tables()
-  tally = if stage is :quick_play { trial.report.quick } else { trial.report.deep }
+  tally = match stage {
+    :quick_play => trial.report.quick
+    :deep_play => trial.report.deep
+    else => trial.strong()
+  }
+
   expect tally.games() == 16 and tally.moves == ends.sum(end => end.moves_played())
   expect tally.gold_wins == ends.count(end => end.outcome?.winner == :gold)
+}
+
+const sometimes_drawn = Rules { ..filling, stuck: :skips, count: :largest_group }
+
+// Random games of `sometimes_drawn` that ended with these winners.
+fn ended_tables(winners: [Side?], edit rng: Rng) -> List<Table> {
+  winners.map(winner => {
+    loop {
+      var now = Position.start(sometimes_drawn)
+      while not now.is_over() { now.play(search.random_move(now, edit rng)) }
+      if now.outcome?.winner == winner {
+        return Table { now, playouts: 4000, pairing: :both_think, rng: random.new(1) }
+      }
+    }
+  })
+}
+
+// The flaw in a round at Strong whose games end in this order: the draws, Gold's wins and Blue's.
+// That makes its first half look worse than the whole.
+fn flaw_at_strong(gold_wins: Size, blue_wins: Size, draws: Size) -> Flaw? {
+  winners = List<Side?>.filled(draws, none)
+    + List<Side?>.filled(gold_wins, :gold)
+    + List<Side?>.filled(blue_wins, :blue)
+  var trial = trial_from(:strong_play, sometimes_drawn, Effort {}), rng = random.new(1)
+  trial.tables = ended_tables(winners[..16], edit rng)
+  if trial.advance() is not none { panic("it was judged on half of its games") }
+  trial.tables = ended_tables(winners[16..], edit rng)
+  match trial.advance() else panic("there's no verdict") {
+    :passed(_) => none
+    :rejected(flaw) => flaw
+  }
+}
+
+test flaw_at_strong {
+  21, 11, 0 => none
+  12, 12, 8 => none
+  10, 22, 0 => :lopsided
+  12, 11, 9 => :drawish
+}
+
+test "both sides of a game at Strong think as long as that level does" {
+  var trial = trial_from(:strong_play, fair, Effort {})
+  trial.start_round()
+  expect trial.tables.size == 16
+  for game in trial.tables {
+    expect game.playouts == contest.Level.strong.playouts and game.pairing is :both_think
+  }
 }
 
 test "a forced win is rejected, even if self-play didn't show it" {
@@ -123,6 +179,7 @@ test "a fair game passes, with a report of all that was played" {
   expect game.rules == fair
   expect (game.report.quick.games(), game.report.skill.games, game.report.deep.games())
     == (48, 16, 16)
+  expect game.report.strong is some(strong) and (strong.games(), strong.playouts) == (16, 90)
   expect game.report.safe_moves == 5 and game.report.positions_searched > 0
 }
 
@@ -142,6 +199,7 @@ test "each stage has its own players, and every way of mirroring is tried" {
     (:skill, :random(:gold)),
     (:skill, :random(:blue)),
     (:deep_play, :both_think),
+    (:strong_play, :both_think),
   ]
 }
 

@@ -61,6 +61,12 @@ fn show_rejections(rejections: [Flaw]) {
 pub fn show_report(found: Report) {
   show_tally(Stage.quick_play, found.quick, report.quick_limits)
   show_tally(Stage.deep_play, found.deep, report.deep_limits)
+  if found.strong is some(strong) {
+    show_tally(Stage.strong_play, strong, report.deep_limits)
+  } else {
+    show_finding(Stage.strong_play.title, "no round at Strong was played.")
+  }
+
   ui.column(() => {
     show_finding(
       "Forced wins",

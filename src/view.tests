@@ -1,3 +1,4 @@
+import io
 import random
 import system { FakeDisk }
 import ./board
@@ -103,20 +104,94 @@ test "the inventing screen moves, and says why candidates were rejected" {
   expect rig.session.has_quit()
 }
 
+test "the inventing screen shows the round at Strong, and counts its rejections" {
+  set_time_limit(120s)
+  var rig = Rig.new()
+
+  // A round of one game is always lopsided or drawish.
+  effort = trial.Effort { ..brief, strong_games: 1, strong_playouts: 4000 }
+  rig.state = App.new(Shelf.open("games"), effort, 1)
+  rig.wait_for("Self-play at Strong      0 of 1 games")
+  expect rig.screen().contains("Deeper self-play         passed")
+  earlier = rig.state.inventor?.rejections.size else panic("it's inventing")
+  rig.wait_for("Candidate {earlier + 2} is playing itself")
+  rejections = copy (rig.state.inventor?.rejections else panic("it's inventing"))
+  flaw = rejections[earlier]
+  expect rig.screen().contains("{rejections.count(each => each == flaw)}  {flaw.text}")
+}
+
 test "t shows the game's trial results" {
   var rig = playing(race)
   results = rig.press("t")
   expect results.contains("160 games, at 150 playouts")
   expect results.contains("████████████▒▒▒▒▒▒▒▒▒▒··  Gold won 80, Blue won 72, 8 drawn")
   expect results.contains("Gold won 14, Blue won 17, 1 drawn") and results.contains("had 22 moves")
-  (quick, some(deep)) = results.cut_text("Deeper self-play: 32 games, at 1,200 playouts")
+  (quick, some(later)) = results.cut_text("Deeper self-play: 32 games, at 1,200 playouts")
     else panic("no deeper games are shown")
+  (deep, some(strong)) = later.cut_text("Self-play at Strong: 32 games, at 4,000 playouts")
+    else panic("no games at Strong are shown")
+  expect strong.contains("Gold won 18, Blue won 12, 2 drawn") and strong.contains("had 25 moves")
+  expect strong.contains("66% of the wins for one side, and 25% draws")
   expect quick.contains("60% of the wins for one side, and 20% draws")
   expect deep.contains("66% of the wins for one side, and 25% draws")
   expect results.contains("first 8 moves")
     and results.contains("31 of 32")
     and results.contains("lost 9 of 16")
   expect not rig.press("\x1b").contains("Gold won")
+}
+
+test "the longest results fit on 80 by 24" {
+  var game = game_of(race), rig = Rig.new()
+  game.report.positions_searched = 30_400_000
+  game.report.mirroring.fewest_losses = 16
+  rig.state.sit_down("Midnight Causeway", game)
+  results = rig.press("t")
+  for text in ["was tested", "Quick self-play", "searched).", "lost 16 of 16 games.", "Esc close"] {
+    expect results.contains(text)
+  }
+
+  expect results.count("Gold won") == 3 and results.count("Limits:") == 3
+}
+
+// Two favorites that were saved before trials had a round at Strong. One is the other on its side,
+// and its copycat lost only 2 games.
+const older_library: [u8] = embed "golden/before_strong.json"
+
+// Opens a favorite in a new run, plays a move against the computer, and returns its results.
+fn results_of_favorite(index: Size) -> Text {
+  var rig = Rig.new()
+  _ = rig.press("f{"\x1b[B".repeat(index)}\r")
+  expect rig.state.inventor is none
+  results = rig.press("t")
+  _ = rig.press("t")
+  rig.wait_for("Your turn")
+  _ = rig.press("\t \t ")
+  rig.wait_for("Your turn")
+  expect rig.state.sitting?.bout.now().moves_played() is some(2 | 3)
+  results
+}
+
+test "older favorites still play, and keep their own results when the library is rewritten" {
+  io.make_private_folders("games")
+  io.save("games/library.json", older_library)
+  tall = results_of_favorite(0)
+  wide = results_of_favorite(1)
+  expect tall.contains("Gold won 14, Blue won 17, 1 drawn") and tall.contains("lost 9 of 16")
+  expect wide.contains("Gold won 19, Blue won 13, 0 drawn") and wide.contains("lost 2 of 16")
+  for results in [tall, wide] {
+    expect results.contains("no round at Strong was played") and results.count("Gold won") == 2
+  }
+
+  var rig = playing(race)
+  _ = rig.press("s\r")
+  expect saved_names() == ["Tall", "Wide", "Test Game"]
+  expect results_of_favorite(0) == tall and results_of_favorite(1) == wide
+  newer = results_of_favorite(2)
+  expect newer.count("Gold won") == 3 and not newer.contains("no round")
+
+  _ = rig.press("f\x1b[B\x1b[Bxy")
+  expect saved_names() == ["Tall", "Wide"] and Shelf.open("games").contents.seen.size == 3
+  expect results_of_favorite(0) == tall and results_of_favorite(1) == wide
 }
 
 test "one stray key doesn't end a match" {

@@ -110,6 +110,7 @@ fn main() {
   first.press("t", "Quick self-play: 160 games, at 150 playouts a move.")
   for text in [
     "Deeper self-play: 32 games",
+    "Self-play at Strong: 32 games, at 4,000 playouts a move.",
     "in the first 8 moves",
     "of 32 games.",
     "of 16 games.",

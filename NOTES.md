@@ -1,7 +1,10 @@
 # Notes
 
 ## Open questions
-None.
+- Is it rare enough that a game just over the limit passes? Five in a line on the lowest squares of 7
+  by 7 gave Gold 69% of the wins in 1,920 games at Strong, against a limit of 66%. It passed 13 of 60
+  rounds at Strong, and 2 of 30 whole trials. At 8,000 playouts it still passed 5 rounds of 30, so it
+  would take more games or a tighter limit. Here the round is 32 games, with the deeper round's limits.
 
 ## Rules that must always hold
 1. The rules on my screen are exactly the rules that are enforced, ties and having no move included.

@@ -6,8 +6,9 @@ itself, and then plays it against you, with an opponent that knows no more about
     stet build      # writes tmp/main
     tmp/main        # or `tmp/main 4`, to repeat the random choices of seed 4
 
-It's best on a terminal of 80 by 24 or more. Inventing a game usually takes a few seconds, and now
-and then most of a minute. You can watch the candidates play meanwhile.
+It's best on a terminal of 80 by 24 or more. On four cores, inventing a game usually takes about 11
+seconds. Of 63 games that were timed, 6 took over a minute, and the longest took two minutes. You can
+watch the candidates play meanwhile.
 
 | Key | |
 |-|-|
@@ -38,14 +39,16 @@ connection, racing, hunting, gathering, territory or blockade. A candidate is re
   drawn;
 - in 32 deeper games (1,200 playouts or more), one side takes over 66% of the wins, or over 25% are
   drawn;
+- in a last round of 32 fresh games at Strong (4,000 playouts), it breaks those same limits;
 - either side can force a win in the first 8 moves, or there are too many lines to rule that out;
 - a player who mirrors the other's moves loses fewer than 4 of 16 games;
 - thinking beats random moves in under 80% of 32 games;
 - games average under 12 moves or under one capture (if it has captures), or its goal decides under
   half of them.
 
-A trial is a sample of modest play. About one game in ten that passes still favors one side heavily
-at the Strong level.
+A trial is a sample, so an uneven game can pass by luck, and Master may find an advantage that Strong
+didn't. Favorites that were saved before there was a round at Strong aren't tried again, and their
+results say that none was played.
 
 ## What's proved
 - No match lasts more than 80 moves, whatever its rules, and its rules never change.
@@ -55,10 +58,10 @@ at the Strong level.
   tried again. The program's trial is at least as large as the one above. For a game that passed:
   - Neither side can force a win in the first 8 moves. This is proved of the game as the program
     enforces it, and not just of its report.
-  - Its report has all 160 quick and 32 deeper games. Neither side won more than 3 quick games for
-    every 2 of the other's, or 2 deeper games for every 1, and at most a fifth of the quick games
-    and a quarter of the deeper ones were drawn. Both rounds met the limits above on length,
-    captures and the goal.
+  - Its report has all 160 quick games, 32 deeper ones and 32 at Strong. Neither side won more than 3
+    quick games for every 2 of the other's, and at most a fifth were drawn. In each of the other two
+    rounds, neither won more than 2 for every 1, and at most a quarter were drawn. All three rounds
+    met the limits above on length, captures and the goal.
   - Its report has thinking beat random moves in 80% or more of 32 games, and the best copycat lose
     4 or more in a round of at most 16.
   - Its trial games were played by its own rules, and your match is played by the rules that the
@@ -90,10 +93,11 @@ found, and they stop short of what's drawn on the screen.
   also shows that a match that isn't over has a move to make.
 - A fair game passes its trial, and a bad one is rejected for the right reason.
 - The screens and keys, the trial results that are shown, each level's playouts, and that the rules,
-  the board and the sides' numbers fit on 80 by 24.
+  the board, the sides' numbers and the trial results fit on 80 by 24.
 - The screen never stands still for more than half a second, apart from the computer's deliberate
   pause before a move, while the built program invents one game and plays it at Master. It does
   stand still while the library is written, so a very slow disk can hold it for longer, and saving
   or deleting a favorite can wait a second for a copy that has stalled.
-- Favorites survive crashes, power cuts and several copies saving at once. A file that was saved by
-  this version, with every ingredient in it, still gives the same boards and rules.
+- Favorites survive crashes, power cuts and several copies saving at once. A file with every
+  ingredient in it, saved before there was a round at Strong, still gives the same boards, rules and
+  results. Such favorites show the same results after a save or a delete.

@@ -1,10 +1,7 @@
 # Notes
 
 ## Open questions
-- Is it rare enough that a game just over the limit passes? Five in a line on the lowest squares of 7
-  by 7 gave Gold 69% of the wins in 1,920 games at Strong, against a limit of 66%. It passed 13 of 60
-  rounds at Strong, and 2 of 30 whole trials. At 8,000 playouts it still passed 5 rounds of 30, so it
-  would take more games or a tighter limit. Here the round is 32 games, with the deeper round's limits.
+None.
 
 ## Rules that must always hold
 1. The rules on my screen are exactly the rules that are enforced, ties and having no move included.
@@ -17,13 +14,17 @@
 6. Taking a move back puts the game exactly as it was before that move.
 7. A game that I saved isn't lost or changed unless I delete it. It opens as it did, and shows only
    results that it really had.
+8. A game that waited is as new and as well tried as one that I waited for, and no ready game is
+   offered twice, whatever crashes and however many copies run.
+9. Inventing ahead never changes my match, freezes the screen, or loses a favorite or a seen game.
 
 ## Other rules that a player would notice
 - The player's side is drawn by lot for a new game or a favorite. Gold always moves first.
 - A turn that's skipped for having no move isn't a move, and doesn't count toward a move limit.
 - If one move meets the goal and reaches the move limit, the goal decides.
 - A quick forced win is one within the first 8 moves, 4 for each side.
-- The round at Strong comes last, and is only judged once all of its 32 games have ended.
+- The round at Strong comes last, and is only judged once all of its 32 games have ended. A game
+  that's just over its limits may pass by luck.
 - A draw isn't a loss for a copycat.
 - Two games are the same if they have the same turn, capture and goal, and turning or flipping one's
   board gives the other's squares, with Gold's starting pieces on Gold's and Blue's on Blue's. Where
@@ -31,14 +32,31 @@
   edges to link), boards are compared as they lie.
 - One more piece to add or capture makes a new game. A different tie rule or move limit doesn't.
 - A library that already holds two games that are the same still opens, and keeps both.
-- A new game's kind of thinking differs from the last four games', unless the first 99 candidates
-  all fail. Inventing goes on until a game passes, and Esc goes back to the last game.
+- A new game's kind of thinking differs from that of the four games ahead of it, ready ones included,
+  unless the first 99 candidates all fail. Inventing goes on until a game passes. Esc goes back to the
+  last game, and neither that, a rematch nor a favorite loses the search.
+- Inventing ahead pauses from the player's move until the computer's has been played. It goes on
+  behind any dialog.
+- With the same seed and equal libraries, two runs offer the same games in the same order. A game's
+  name and the player's side are drawn when it's offered, so a rematch can change those.
+- A ready game that's no longer new, or whose results fall short, isn't counted, and leaves the file
+  with the next change. So does any after the third.
 - A game counts as seen once it's offered. If that can't be written down, there's a warning, and it's
-  written with the next game, save or delete. If the run ends first, it's forgotten.
-- If another copy of the program gave a game while this one was inventing it, inventing starts again.
+  written with the next change that the disk takes. If the run ends first, it's forgotten.
+- A ready game is noted as seen just before it's shown. A crash or a disk failure in that instant can
+  use it up unshown.
+- A game that was just found is discarded if another copy has meanwhile given it, made it ready, put
+  one of its kind among the four ahead of it, or filled the third place.
+- The library counts as unwritable from a write that fails until one that works. Each n, and each game
+  that's found, tries it again. Meanwhile a new game differs in kind from those that are held back in
+  the library, as well as from the four ahead of it.
+- Ready games that couldn't be written go behind the library's own, and those with no room are discarded.
+- If a write fails and may still have put a ready game in the file, that game isn't offered from memory.
 - The library may be written between frames, with the limit that README.md gives.
-- A change to the library waits about a second for another copy's. A save or a delete is then refused.
-- Favorites that another copy saved appear after this one's next game, save or delete.
+- A change to the library waits about a second for another copy's. A save or a delete is then refused,
+  and for a game the library counts as unwritable.
+- Another copy's favorites and ready games show after this one's next n, found game, save or delete.
+  While the list of favorites is open, only a delete changes it.
 - The computer tries every move once, even at Novice, and stops early if it's sure of the result.
 - The level starts at Casual in each run. A change takes effect when the computer next starts to think.
 - Once the player has moved, n, r and q ask before abandoning the match. Ctrl-C and choosing a

@@ -40,6 +40,10 @@ pub data Tally {
 pub fn Tally.decided(self) -> Int { @gold_wins + @blue_wins }
 pub fn Tally.games(self) -> Int { @decided() + @draws }
 
+pub fn Tally.is_at_least(self, games: Int, playouts: Int) -> Bool {
+  @games() >= games and @playouts >= playouts
+}
+
 pub fn Tally.average_moves(self) -> Int { @moves / @games() }
 
 pub fn Tally.add(edit self, end: Position) {

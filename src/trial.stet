@@ -146,6 +146,34 @@ pub spec fn passed_whole_trial(game: Game, effort: Effort) -> Bool {
   every stage: Stage { has_passed(stage, game.rules, game.report, effort) }
 }
 
+// All of a passed trial that a report can show. That there's no forced win is only its word.
+pub spec fn passed_on_paper(game: Rules, found: Report, effort: Effort) -> Bool {
+  found.safe_moves >= effort.horizon
+    and every stage: Stage { stage is :hunt or has_passed(stage, game, found, effort) }
+}
+
+// Whether recorded results are those of a whole trial at this effort, and within its limits.
+pub fn Effort.accepts(self, game: Rules, found: Report) -> Bool {
+  claim if result { passed_on_paper(game, found, self) }
+
+  strong = found.strong else return false
+  is_whole = found.quick.is_at_least(@quick_games, @quick_playouts)
+    and found.deep.is_at_least(@deep_games, @deep_playouts)
+    and strong.is_at_least(@strong_games, @strong_playouts)
+    and found.mirroring.games >= Copycat.all.size * tables_at_once
+    and found.mirroring.games_each_way == tables_at_once
+    and found.mirroring.fewest_losses is not none
+    and found.skill.games >= @skill_games
+    and found.safe_moves >= @horizon
+
+  is_whole
+    and found.quick.flaw(game, report.quick_limits, 0) is none
+    and found.deep.flaw(game, report.deep_limits, 0) is none
+    and strong.flaw(game, report.deep_limits, 0) is none
+    and found.mirroring.flaw() is none
+    and found.skill.flaw() is none
+}
+
 pub fn Trial.new(game: Rules, effort: Effort, seed: u64) -> Trial {
   claim result.rules == game and result.effort == effort
 

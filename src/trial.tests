@@ -181,6 +181,46 @@ test "a fair game passes, with a report of all that was played" {
     == (48, 16, 16)
   expect game.report.strong is some(strong) and (strong.games(), strong.playouts) == (16, 90)
   expect game.report.safe_moves == 5 and game.report.positions_searched > 0
+  expect brief.accepts(fair, game.report) and not Effort {}.accepts(fair, game.report)
+}
+
+test "recorded results are accepted right up to the limits" {
+  var found = game_of(samples.race).report
+  found.quick = Tally { ..found.quick, gold_wins: 96, blue_wins: 64, draws: 0 }
+  found.deep = Tally { ..found.deep, gold_wins: 12, blue_wins: 12, draws: 8 }
+  found.strong = Tally { ..found.deep, playouts: 4000, gold_wins: 21, blue_wins: 11, draws: 0 }
+  found.mirroring.fewest_losses = 4
+  found.skill.thinker_wins = 26
+  found.safe_moves = each(8, 9)
+  expect Effort {}.accepts(samples.race, found)
+}
+
+test "recorded results are refused if any part of them falls short" {
+  sound = game_of(samples.race).report
+  (quick, deep, copycats) = (sound.quick, sound.deep, sound.mirroring)
+  strong = sound.strong else panic("there's no round at Strong")
+  found = each(
+    Report { ..sound, quick: Tally { ..quick, draws: 7 } },
+    Report { ..sound, quick: Tally { ..quick, playouts: 149 } },
+    Report { ..sound, quick: Tally { ..quick, gold_wins: 97, blue_wins: 63, draws: 0 } },
+    Report { ..sound, quick: Tally { ..quick, captures: 159 } },
+    Report { ..sound, deep: Tally { ..deep, draws: 0 } },
+    Report { ..sound, deep: Tally { ..deep, playouts: 1199 } },
+    Report { ..sound, deep: Tally { ..deep, gold_wins: 10, blue_wins: 20, draws: 2 } },
+    Report { ..sound, strong: none },
+    Report { ..sound, strong: Tally { ..strong, draws: 1 } },
+    Report { ..sound, strong: Tally { ..strong, playouts: 3999 } },
+    Report { ..sound, strong: Tally { ..strong, gold_wins: 22, blue_wins: 10, draws: 0 } },
+    Report { ..sound, mirroring: report.Mirroring { ..copycats, games: 48 } },
+    Report { ..sound, mirroring: report.Mirroring { ..copycats, games_each_way: 32 } },
+    Report { ..sound, mirroring: report.Mirroring { ..copycats, fewest_losses: 3 } },
+    Report { ..sound, mirroring: report.Mirroring { ..copycats, fewest_losses: none } },
+    Report { ..sound, skill: report.Skill { games: 31, thinker_wins: 31 } },
+    Report { ..sound, skill: report.Skill { games: 32, thinker_wins: 25 } },
+    Report { ..sound, safe_moves: 7 },
+  )
+
+  expect not Effort {}.accepts(samples.race, found)
 }
 
 test "each stage has its own players, and every way of mirroring is tried" {

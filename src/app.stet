@@ -33,26 +33,27 @@ pub type App {
   pub notice: Text = "",
   shelf: Shelf,
   slices_waited: Size = 0,
-  pub readonly effort: Effort,
   rng: Rng,
 }
-  claim if @inventor is some(busy) { busy.effort == @effort }
-  claim every method { @effort == old @effort }
+  claim if @inventor is some(busy) { busy.effort == @shelf.effort }
+  claim every method { @shelf.effort == old @shelf.effort }
 
-pub fn App.new(take shelf: Shelf, effort: Effort, seed: u64) -> App {
-  claim result.effort == effort
+pub fn App.new(take shelf: Shelf, seed: u64) -> App {
+  claim result.effort() == shelf.effort
 
-  var app = App { shelf, effort, rng: random.new(seed) }
+  var app = App { shelf, rng: random.new(seed) }
   app.start_inventing()
   app
 }
+
+pub fn App.effort(self) -> Effort { @shelf.effort }
 
 pub fn App.start_inventing(edit self) {
   claim @inventor is some(busy)
     and (every game in @shelf.contents.seen { busy.seen.has(game) })
     and (every saved in @shelf.contents.favorites { busy.seen.has(saved.game.rules) })
 
-  @inventor = Inventor.new(@shelf.contents.given(), @effort, @rng.next())
+  @inventor = Inventor.new(@shelf.contents.given(), @effort(), @rng.next())
   @slices_waited = 0
 }
 

@@ -6,7 +6,7 @@ import ./samples { brief, game_of, isolation, race, three_in_a_row }
 
 with Fs, Disk, FileInfo, FileControl = FakeDisk.new()
 
-fn launch() -> App { App.new(Shelf.open("games"), brief, 1) }
+fn launch() -> App { App.new(Shelf.open("games", brief), 1) }
 
 fn App.invented(edit self) -> Rules {
   while @inventor is not none { @work() }

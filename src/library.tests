@@ -33,3 +33,5 @@ test "favorites that were saved earlier are still the same games, with the same 
   expect favorites.map(saved => page(saved)).join("\n") == saved_pages.utf8()
   for saved in favorites { expect saved.game == samples.older_game_of(saved.game.rules) }
 }
+
+expect json.decode_saved<Library>(saved_file).ready.is_empty()

@@ -10,11 +10,12 @@ import extra/term_ui as ui
 import ./app { App }
 import ./contest
 import ./shelf { Shelf }
-import ./trial { Effort }
+import ./trial
 import ./view
 
 // The program runs the trial that README.md describes, or a harder one.
-claim before App.new(_, effort, _) {
+claim before App.new(shelf, _) {
+  effort = shelf.effort
   effort.quick_games >= 160
     and effort.quick_playouts >= 150
     and effort.deep_games >= 32
@@ -28,7 +29,7 @@ claim before App.new(_, effort, _) {
 // A game only comes to the table if it passed its trial and won't be invented again, or if it's a
 // favorite.
 claim before App.sit_down(state, _, game) {
-  (trial.passed_whole_trial(game, state.effort) and state.counts_as_seen(game.rules))
+  (trial.passed_whole_trial(game, state.effort()) and state.counts_as_seen(game.rules))
     or state.favorites().any(saved => saved.game == game)
 }
 
@@ -74,7 +75,7 @@ fn main() -> u8 {
     return io.report(1, "novelty: can't read your saved games (library.json): {e}")
   }
 
-  var app = App.new(shelf, Effort {}, options.seed else Random.bytes(8).load_le64(0))
+  var app = App.new(shelf, options.seed else Random.bytes(8).load_le64(0))
   ending = run_on_screen(edit app) catch e {
     return io.report(1, "novelty: can't use the terminal: {e}")
   }

@@ -113,7 +113,7 @@ pub spec fn is_new(game: Rules, seen: [Rules]) -> Bool {
   every earlier in seen { can_tell_apart(earlier, game) }
 }
 
-spec fn can_tell_apart(earlier: Rules, game: Rules) -> Bool {
+pub spec fn can_tell_apart(earlier: Rules, game: Rules) -> Bool {
   differs_as_it_lies = earlier.board.ground() != game.board.ground()
     or earlier.board.starting_pieces(:gold) != game.board.starting_pieces(:gold)
     or earlier.board.starting_pieces(:blue) != game.board.starting_pieces(:blue)

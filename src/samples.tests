@@ -1,7 +1,10 @@
 // Small games, and a way to write moves, for the tests of other modules.
+import io
+import json
 import random { Rng }
 import ./board { Board }
 import ./grid { Square }
+import ./library
 import ./position { Move, Position }
 import ./rules { Rules }
 import ./trial { Effort }
@@ -146,4 +149,26 @@ pub const race = Rules {
 pub const isolation = Rules {
   board: Board { width: 5, height: 6 },
   turn: :place_then_move(2, rules.Movement { gait: :queen, crumbles: true }),
+}
+
+// Six games of six kinds of thinking, none of them a race, each with results of its own.
+pub const assorted: List<report.Game> = List.filled_by(6, index => {
+  goals: List<rules.Goal?> = [:line(4), :avoid_line(4), :connect, :capture(4), :gather, none]
+  var game = game_of(Rules { ..race, goal: goals[index], stuck: :skips })
+  game.report.positions_searched = 100 + index
+  game
+})
+
+pub fn as_ready(games: [report.Game]) -> List<library.Ready> {
+  games.map(game => library.Ready { rules: game.rules, report: game.report })
+}
+
+pub fn put_on_disk(contents: library.Library) {
+  io.make_private_folders("games")
+  io.save("games/library.json", json.encode(contents))
+}
+
+// The file just as it is, with nothing weeded out.
+pub fn on_disk() -> library.Library {
+  json.decode_saved<library.Library>(io.read("games/library.json"))
 }

@@ -2,8 +2,12 @@ import random
 import sim
 import system { FakeDisk }
 import tasks
+import ./board
 import ./library { Favorite, NameTaken }
-import ./samples { game_of, race, three_in_a_row }
+import ./report { Tally }
+import ./samples {
+  as_ready, assorted, game_of, isolation, on_disk, put_on_disk, race, three_in_a_row,
+}
 
 with Fs, Disk, FileInfo, FileControl = FakeDisk.new()
 
@@ -96,4 +100,37 @@ test "a crash, a failing disk or a power cut loses no favorite" {
   Disk.restart(Sim.below(9))
   names = names_on_disk()
   expect names == ["old", "new"] or (names == ["old"] and not was_saved)
+}
+
+test "ready games that aren't new or that fall short are dropped, and favorites like them stay" {
+  var poor = as_ready(assorted)[1]
+  strong = poor.report.strong else panic("there's no round at Strong")
+  match each(0..3) {
+    0 => poor.report.strong = Tally { ..strong, gold_wins: 22, blue_wins: 10, draws: 0 }
+    1 => poor.report.strong = none
+    else => poor.report.mirroring.fewest_losses = 3
+  }
+
+  turned = game_of(Rules { ..isolation, board: board.Board { width: 6, height: 5 } })
+  kept = Favorite { name: "a", game: report.Game { rules: race, report: poor.report } }
+  ready = as_ready([turned]) + [poor] + as_ready([assorted[2]])
+  put_on_disk(Library { favorites: [kept], seen: [isolation], ready })
+
+  var shelf = Shelf.open("games")
+  expect shelf.contents.ready == ready[2..]
+  shelf.change(:remember(assorted[2].rules))
+  expect on_disk() == Library { favorites: [kept], seen: [isolation, assorted[2].rules] }
+}
+
+test "a ready game with no results at all doesn't keep the library from opening" {
+  var ready = as_ready(assorted[..2])
+  ready[0].report.strong = Tally { playouts: 4000 }
+  put_on_disk(Library { ready })
+  expect Shelf.open("games").contents.ready == ready[1..]
+}
+
+test "a game isn't ready if it's a favorite, a repeat or a fourth" {
+  ready = as_ready([0, 1, 1, 2, 3, 4].map(index => assorted[index]))
+  put_on_disk(Library { favorites: [Favorite { name: "a", game: assorted[0] }], ready })
+  expect Shelf.open("games").contents.ready == as_ready(assorted[1..4])
 }

@@ -17,7 +17,7 @@ with Fs, Disk, FileInfo, FileControl = FakeDisk.new()
 data Rig { state: App, session: ui.Session }
 
 fn Rig.new(size: (Int, Int) = (80, 24)) -> Rig {
-  Rig { state: App.new(Shelf.open("games"), brief, 1), session: ui.Session.new(size) }
+  Rig { state: App.new(Shelf.open("games", brief), 1), session: ui.Session.new(size) }
 }
 
 fn playing(game: Rules, size: (Int, Int) = (80, 24)) -> Rig {
@@ -96,7 +96,7 @@ test "a game is invented, and the next can be called off" {
 test "the inventing screen moves, and says why candidates were rejected" {
   set_time_limit(120s)
   var rig = Rig.new()
-  rig.state = App.new(Shelf.open("games"), trial.Effort { ..brief, quick_games: 1 }, 1)
+  rig.state = App.new(Shelf.open("games", trial.Effort { ..brief, quick_games: 1 }), 1)
   rig.wait_for("Quick self-play")
   rig.wait_for("Rejected so far")
   expect report.Flaw.all.any(flaw => rig.screen().contains(flaw.text))
@@ -110,7 +110,7 @@ test "the inventing screen shows the round at Strong, and counts its rejections"
 
   // A round of one game is always lopsided or drawish.
   effort = trial.Effort { ..brief, strong_games: 1, strong_playouts: 4000 }
-  rig.state = App.new(Shelf.open("games"), effort, 1)
+  rig.state = App.new(Shelf.open("games", effort), 1)
   rig.wait_for("Self-play at Strong      0 of 1 games")
   expect rig.screen().contains("Deeper self-play         passed")
   earlier = rig.state.inventor?.rejections.size else panic("it's inventing")

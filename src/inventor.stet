@@ -12,6 +12,17 @@ const theme_rest = 4
 // good games have all been played has to be given up.
 const candidates_per_theme = 100
 
+// A game that was invented in this run. It may repeat a theme if its own was given up.
+pub data Find { game: Game, may_repeat_theme: Bool = false }
+
+// Whether it may still be offered after these games, which other copies may have added to.
+pub fn Find.can_follow(self, ahead: [Rules]) -> Bool {
+  claim if result { is_new(@game.rules, ahead) }
+
+  is_rested = not last_themes(ahead, theme_rest).has(recipes.theme_of(@game.rules))
+  (is_rested or @may_repeat_theme) and not ahead.any(game => game.is_same_game(@game.rules))
+}
+
 pub type Inventor {
   pub readonly seen: List<Rules>,  // what the player has been given, oldest first
   pub readonly effort: Effort,
@@ -35,8 +46,12 @@ pub fn Inventor.new(take seen: List<Rules>, effort: Effort, seed: u64) -> Invent
   Inventor { seen, effort, theme, rng }
 }
 
+fn last_themes(games: [Rules], count: Size) -> List<Theme> {
+  games.last_items(count).map(game => recipes.theme_of(game))
+}
+
 fn rested_theme(seen: [Rules], edit rng: Rng) -> Theme {
-  recent = seen.last_items(theme_rest).map(game => recipes.theme_of(game))
+  recent = last_themes(seen, theme_rest)
   recipes.pick(edit rng, Theme.all.filter(theme => not recent.has(theme)))
 }
 

@@ -21,7 +21,8 @@ pub data Library {
 
 pub Library is Json { is_saved = true }
 
-pub type Change = remember(Rules) | save(Favorite) | delete(Favorite)
+// Any change also writes what was waiting to be written, and `catch_up` does only that.
+pub type Change = remember(Rules) | save(Favorite) | delete(Favorite) | catch_up
 
 pub data AlreadySeen {}
 pub data NameTaken {}
@@ -41,6 +42,15 @@ pub fn Library.given(self) -> List<Rules> {
   claim every saved in @favorites { result.has(saved.game.rules) }
 
   @favorites.map(saved => saved.game.rules).filter(game => not @seen.has(game)) + @seen
+}
+
+// Every game that a new one has to follow: those that were given, and then those that are ready.
+pub fn Library.lineup(self) -> List<Rules> {
+  claim every game in @seen { result.has(game) }
+  claim every saved in @favorites { result.has(saved.game.rules) }
+  claim every game in @ready { result.has(game.rules) }
+
+  @given() + @ready.map(game => game.rules)
 }
 
 // Whether a game differs from every one that was seen or saved.
@@ -70,7 +80,7 @@ pub fn Library.weed(edit self, effort: Effort) {
   }
 }
 
-fn Library.has(self, game: Rules) -> Bool {
+pub fn Library.has(self, game: Rules) -> Bool {
   @seen.any(earlier => earlier.is_same_game(game))
     or @favorites.any(saved => saved.game.rules.is_same_game(game))
     or @ready.any(earlier => earlier.rules.is_same_game(game))
@@ -89,7 +99,7 @@ pub fn Library.apply(edit self, change: Change) {
     :remember(game) => not is_new(game, old @seen)
     :save(new) =>
       not (old @favorites).has(new) and (old @favorites).any(other => other.name == new.name)
-    :delete(_) => false
+    :delete(_) | :catch_up => false
   }
 
   claim if succeeds {
@@ -97,6 +107,7 @@ pub fn Library.apply(edit self, change: Change) {
       :remember(game) => @seen.has(game)
       :save(favorite) => @favorites.has(favorite)
       :delete(favorite) => not @favorites.has(favorite)
+      :catch_up => self == old self
     }
   }
 
@@ -119,5 +130,6 @@ pub fn Library.apply(edit self, change: Change) {
       @seen = @given()
       @favorites.retain(other => other != favorite)
     }
+    :catch_up => {}
   }
 }

@@ -1,35 +1,104 @@
 // The file that holds the library. Several copies of the program may share it.
 import io
 import json
-import ./library { Change, Library }
+import ./inventor { Find }
+import ./library { Change, Library, Ready, max_ready }
+import ./report { Game }
 import ./rules { Rules }
 import ./trial { Effort }
 
-// How long a change waits for another copy's, which may have stalled. A game is noted between two
-// frames of the inventing screen, so that gives up sooner, and is tried again.
-const longest_wait = 1s
-const longest_wait_to_note = 100ms
+// How long a change waits for another copy's, which may have stalled. Those that are made between
+// two frames give up sooner, and are tried again. Behind a match, the cursor is waiting too.
+pub table patience(change: Change) -> Duration {
+  :save(_) or :delete(_) => 1s
+  :remember(_)           => 100ms
+  :catch_up              => 25ms
+}
 
 pub type Shelf {
   folder: Path,
-  pub readonly effort: Effort,     // the trial that a ready game must have passed
-  pub readonly contents: Library,  // the file as it was last read or written, and `unwritten`
-  unwritten: List<Rules> = [],     // games that were given, but that the disk refused to note
+  pub readonly effort: Effort,          // the trial that a ready game must have passed
+  pub readonly contents: Library,       // the file as it was last read or written, and `unwritten`
+  unwritten: List<Rules> = [],          // games that were given, but that the disk refused to note
+  pub readonly finds: List<Find> = [],  // games that are ready, but aren't in the file
+  is_unwritable: Bool = false,
 }
   claim every game in @unwritten { @contents.seen.has(game) }
   claim @contents.is_fit(@effort)
+  claim every find in @finds {
+    trial.passed_whole_trial(find.game, @effort) and @contents.never_gave(find.game.rules)
+  }
+
+  claim every method { @effort == old @effort }
 
 fn file_in(folder: Path) -> Path { "{folder}/library.json" }
 
 pub fn Shelf.open(folder: Path, effort: Effort = Effort {}) -> Shelf {
   claim if succeeds { result.effort == effort }
 
-  saved = io.read(file_in(folder)) catch io.Error { reason: :missing, .. } {
-    return Shelf { folder, effort, contents: Library {} }
+  var shelf = Shelf { folder, effort, contents: Library {} }
+  shelf.reload()
+  shelf
+}
+
+pub fn Shelf.reload(edit self) { @adopt(@read()) }
+
+fn Shelf.read(self) -> Library {
+  saved = io.read(file_in(@folder)) catch io.Error { reason: :missing, .. } { return Library {} }
+  json.decode_saved<Library>(saved)
+}
+
+// Goes on from what the file holds, without the ready games that can't be offered any more.
+fn Shelf.adopt(edit self, take found: Library) {
+  claim @unwritten == old @unwritten
+
+  for game in @unwritten { found.seen.push_unique(game) }
+  found.weed(@effort)
+  @finds = still_fresh(@finds, found)
+  @contents = found
+}
+
+fn still_fresh(finds: [Find], contents: Library) -> List<Find> {
+  claim every find in result { finds.has(find) and contents.never_gave(find.game.rules) }
+
+  var kept = List<Find>()
+  for find in finds {
+    if find.can_follow(lineup_of(contents, kept)) { kept.push(find) }
   }
 
-  Shelf { folder, effort, contents: current_library(saved, [], effort) }
+  kept
 }
+
+fn lineup_of(contents: Library, finds: [Find]) -> List<Rules> {
+  contents.lineup() + finds.map(find => find.game.rules)
+}
+
+// Every game that the next one to be invented has to follow.
+pub fn Shelf.lineup(self) -> List<Rules> { lineup_of(@contents, @finds) }
+
+// The games that may be offered, oldest first.
+pub fn Shelf.ready(self) -> List<Game> {
+  var games = @contents.ready.map(game => Game { rules: game.rules, report: game.report })
+
+  // The next run would offer these again.
+  if @is_unwritable { games.clear() }
+  games += @finds.map(find => find.game)
+  games.truncate(max_ready)
+  games
+}
+
+// Makes a game ready, unless it can't follow the others. The next change writes it.
+pub fn Shelf.add(edit self, find: Find) {
+  proved require trial.passed_whole_trial(find.game, @effort)
+
+  @finds = still_fresh(@finds + [find], @contents)
+}
+
+pub fn Shelf.needs_catching_up(self) -> Bool { not @finds.is_empty() and not @is_unwritable }
+
+// The file's ready games are held back from `give_up` until `try_again`, or a write that works.
+pub fn Shelf.give_up(edit self) { @is_unwritable = true }
+pub fn Shelf.try_again(edit self) { @is_unwritable = false }
 
 // Makes a change to what the file holds now. A file that can't be understood is left alone.
 pub fn Shelf.change(edit self, change: Change) {
@@ -39,30 +108,41 @@ pub fn Shelf.change(edit self, change: Change) {
   claim if fails { @unwritten == old @unwritten }
   claim before io.update(_, _, wait, _) { wait <= 1s }
 
-  var latest = Library {}
-  io.make_private_folders(@folder)
-  patience = if change is :remember(_) { longest_wait_to_note } else { longest_wait }
-  io.update(file_in(@folder), wait: patience, f: saved => {
-    @contents = current_library(saved, @unwritten, @effort)  // Even if the change is refused.
-    latest = copy @contents
-    latest.apply(change)
-    latest.weed(@effort)
-    json.encode(latest).into_bytes()
-  })
+  var latest = Library {}, is_different = false
+  {
+    io.make_private_folders(@folder)
+    io.update(file_in(@folder), wait: patience(change), f: saved => {
+      // Even if the change is refused.
+      @adopt(if saved is some(bytes) { json.decode_saved<Library>(bytes) } else { Library {} })
+      latest = copy @contents
+      latest.apply(change)
+      latest.ready += @finds.map(find => entry_for(find))
+      latest.weed(@effort)
+      encoded = json.encode(latest).into_bytes()
+      is_different = saved != encoded[..]
+      encoded
+    })
+  } catch e {
+    if e is io.Error(_) | json.Error(_) and e is not io.Error { reason: :busy, .. } { @give_up() }
+    @drop_finds_that_landed(latest)
+    fail e
+  }
 
+  // Even a full disk lets a file be left as it is, so that doesn't show that it works again.
+  if is_different { @try_again() }
+  @finds = if @is_unwritable { still_fresh(@finds, latest) } else { [] }
   @contents = latest
   @unwritten.clear()
 }
 
-fn current_library(saved: [u8]?, unwritten: [Rules], effort: Effort) -> Library {
-  claim if succeeds {
-    result.is_fit(effort) and every game in unwritten { result.seen.has(game) }
-  }
+fn entry_for(find: Find) -> Ready { Ready { rules: find.game.rules, report: find.game.report } }
 
-  var found = if saved is some(bytes) { json.decode_saved<Library>(bytes) } else { Library {} }
-  for game in unwritten { found.seen.push_unique(game) }
-  found.weed(effort)
-  found
+// A write can fail after it has replaced the file. Any run may then take the ready games in it, so
+// this one mustn't offer them from memory. If there's no telling, they're taken to be there.
+fn Shelf.drop_finds_that_landed(edit self, attempt: Library) {
+  if not @finds.any(find => attempt.ready.has(entry_for(find))) { return }
+  found = @read() catch _ { copy attempt }
+  @finds.retain(find => not (attempt.ready.has(entry_for(find)) and found.has(find.game.rules)))
 }
 
 // Counts a game as seen, and has it written with the next change that the disk takes.
@@ -71,5 +151,6 @@ pub fn Shelf.remember_later(edit self, game: Rules) {
 
   @contents.seen.push(game)
   @contents.weed(@effort)
+  @finds = still_fresh(@finds, @contents)
   @unwritten.push(game)
 }

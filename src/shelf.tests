@@ -112,7 +112,7 @@ test "ready games that aren't new or that fall short are dropped, and favorites 
   }
 
   turned = game_of(Rules { ..isolation, board: board.Board { width: 6, height: 5 } })
-  kept = Favorite { name: "a", game: report.Game { rules: race, report: poor.report } }
+  kept = Favorite { name: "a", game: Game { rules: race, report: poor.report } }
   ready = as_ready([turned]) + [poor] + as_ready([assorted[2]])
   put_on_disk(Library { favorites: [kept], seen: [isolation], ready })
 
@@ -133,4 +133,90 @@ test "a game isn't ready if it's a favorite, a repeat or a fourth" {
   ready = as_ready([0, 1, 1, 2, 3, 4].map(index => assorted[index]))
   put_on_disk(Library { favorites: [Favorite { name: "a", game: assorted[0] }], ready })
   expect Shelf.open("games").contents.ready == as_ready(assorted[1..4])
+}
+
+fn Shelf.stock(edit self, game: Game) {
+  @add(Find { game })
+  @change(:catch_up)
+}
+
+test "copies share three places, and a fourth game is discarded" {
+  put_on_disk(Library { favorites: [favorite("a")], seen: [race] })
+  simulate(only: [], () => {
+    _ = tasks.map([0, 1, 2, 3], index => {
+      var shelf = Shelf.open("games")
+      shelf.add(Find { game: assorted[index] })
+      while shelf.needs_catching_up() {
+        shelf.change(:catch_up) catch io.Error { reason: :busy, .. } {}
+      }
+
+      expect shelf.finds.is_empty()
+    })
+  })
+
+  expect on_disk().ready.size == 3
+  expect on_disk().favorites == [favorite("a")] and on_disk().seen == [race]
+}
+
+test "a game isn't made ready if another copy has just given it, or made it ready" {
+  var first = Shelf.open("games"), second = Shelf.open("games")
+  turned = game_of(Rules { ..isolation, board: board.Board { width: 6, height: 5 } })
+  second.add(Find { game: turned, may_repeat_theme: true })
+  if each(true, false) {
+    first.stock(game_of(isolation))
+  } else {
+    first.change(:remember(isolation))
+  }
+
+  before = on_disk()
+  second.change(:catch_up)
+  expect on_disk() == before and second.ready() == first.ready()
+}
+
+test "a game isn't made ready behind another copy's of its kind, unless its theme was given up" {
+  may_repeat_theme = each(true, false)
+  var first = Shelf.open("games"), second = Shelf.open("games")
+  second.add(Find { game: game_of(three_in_a_row), may_repeat_theme })
+  first.stock(assorted[0])
+  second.change(:catch_up)
+  expect on_disk().ready.size == if may_repeat_theme { 2 } else { 1 }
+}
+
+test "games that can't be written stand in for the file's, and follow them as far as there's room" {
+  kept = each(0..4)
+  put_on_disk(Library { ready: as_ready(assorted[..kept]) })
+  room = Fs.free_bytes
+  Fs.free_bytes = 0
+  var shelf = Shelf.open("games")
+  expect shelf.change(:save(favorite("a"))) fails io.Error { reason: :full, .. }
+  expect shelf.ready().is_empty()
+  for game in assorted[3..] {
+    shelf.stock(game) catch io.Error { reason: :full, .. } {}
+  }
+
+  expect shelf.ready() == assorted[3..] and not shelf.needs_catching_up()
+
+  Fs.free_bytes = room
+  shelf.change(:save(favorite("a")))
+  expect shelf.ready() == assorted[..kept] + assorted[3..6 - kept]
+  expect on_disk().ready == as_ready(shelf.ready())
+}
+
+test "whatever fails, a ready game is never both in the file and held for offering from memory" {
+  put_on_disk(Library { favorites: [favorite("a")], seen: [race] })
+  var shelf = Shelf.open("games")
+  simulate(() => shelf.stock(assorted[0]) catch _ {})
+  expect shelf.finds.size + on_disk().ready.size <= 1
+
+  Disk.restart(Sim.below(9))
+  expect shelf.finds.size + on_disk().ready.size <= 1
+  expect on_disk().favorites == [favorite("a")] and on_disk().seen == [race]
+}
+
+test "a game is kept in just one place, whichever step of its write fails" {
+  put_on_disk(Library {})
+  var shelf = Shelf.open("games")
+  Fs.failing_changes = [each(0..10)]
+  shelf.stock(assorted[0]) catch _ {}
+  expect shelf.finds.size + on_disk().ready.size == 1
 }

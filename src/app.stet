@@ -1,19 +1,20 @@
-// The program's state: the game on the table, and the one that's being invented.
+// The program's state: the game on the table, those that are ready and the one that's being
+// invented.
 import io
 import random { Rng }
 import unicode
 import ./board { Side }
 import ./contest { Contest, Level }
-import ./inventor { Inventor }
-import ./library { AlreadySeen, Favorite }
+import ./inventor { Find, Inventor }
+import ./library { AlreadySeen, Change, Favorite }
 import ./recipes
 import ./report { Game }
-import ./rules { Rules, is_new }
+import ./rules { Rules }
 import ./shelf { Shelf }
 import ./trial { Effort }
 
-// How many slices a game waits for another copy's save, before it's played without being noted.
-const slices_to_wait = 10
+// How long a game waits for another copy's save, over several slices, before it goes unwritten.
+const longest_wait = 1s
 
 pub data Sitting { name: Text, bout: Contest }
 
@@ -28,12 +29,14 @@ pub type Dialog = trial_results | confirm(Departure) | naming(Naming) | favorite
 pub type App {
   pub level: Level = :casual,
   pub sitting: Sitting? = none,
-  pub readonly inventor: Inventor? = none,  // while there is one, the sitting waits
+  pub readonly wants_game: Bool = false,  // until it comes, the sitting waits
+  pub readonly inventor: Inventor? = none,
   pub dialog: Dialog? = none,
   pub notice: Text = "",
   shelf: Shelf,
-  slices_waited: Size = 0,
+  waited: Duration = 0s,
   rng: Rng,
+  seeds: Rng,  // only for inventors, so that playing doesn't change which games are found
 }
   claim if @inventor is some(busy) { busy.effort == @shelf.effort }
   claim every method { @shelf.effort == old @shelf.effort }
@@ -41,67 +44,104 @@ pub type App {
 pub fn App.new(take shelf: Shelf, seed: u64) -> App {
   claim result.effort() == shelf.effort
 
-  var app = App { shelf, rng: random.new(seed) }
-  app.start_inventing()
+  var app = App { shelf, rng: random.stream(seed, 1), seeds: random.new(seed) }
+  app.ask_for_game()
   app
 }
 
 pub fn App.effort(self) -> Effort { @shelf.effort }
 
-pub fn App.start_inventing(edit self) {
-  claim @inventor is some(busy)
-    and (every game in @shelf.contents.seen { busy.seen.has(game) })
-    and (every saved in @shelf.contents.favorites { busy.seen.has(saved.game.rules) })
+pub fn App.ready_count(self) -> Size { @shelf.ready().size }
 
-  @inventor = Inventor.new(@shelf.contents.given(), @effort(), @rng.next())
-  @slices_waited = 0
+// Offers the oldest ready game, or else starts to wait for one.
+pub fn App.ask_for_game(edit self) {
+  @wants_game = true
+  @waited = 0s
+  @shelf.try_again()
+  @look_at_library()
+
+  // A game that can't be had leaves the ready ones, so the next is tried.
+  while @wants_game and @waited == 0s and @shelf.ready().first() is some(game) { @offer(game) }
+  if @wants_game and @ready_count() == 0 { @start_inventing() }
+}
+
+// A file that can't be read can't be changed either, so the next game's warning reports that.
+fn App.look_at_library(edit self) {
+  @shelf.reload() catch _ {}
+}
+
+// A search that's under way goes on.
+fn App.start_inventing(edit self) {
+  claim if old @inventor is none {
+    @inventor is some(busy)
+      and (every game in @shelf.contents.seen { busy.seen.has(game) })
+      and (every saved in @shelf.contents.favorites { busy.seen.has(saved.game.rules) })
+      and (every game in @shelf.contents.ready { busy.seen.has(game.rules) })
+      and (every find in @shelf.finds { busy.seen.has(find.game.rules) })
+  }
+
+  if @inventor is not none { return }
+  @inventor = Inventor.new(@shelf.lineup(), @effort(), @seeds.next(), @shelf.held_back())
 }
 
 // Goes back to the match that was left, if there is one.
-pub fn App.stop_inventing(edit self) {
-  if @sitting is not none { @inventor = none }
+pub fn App.stop_waiting(edit self) {
+  if @sitting is not none { @wants_game = false }
 }
 
 // Work waits while the favorites are open, so that no new game is used up unseen.
 pub fn App.is_busy(self) -> Bool {
   if @dialog is some(:favorites(_)) { return false }
-  @inventor is not none or (@sitting is some(current) and current.bout.needs_thought())
+  @wants_game or (@sitting is some(current) and current.bout.needs_thought())
 }
 
 // Does one short slice of inventing or thinking.
 pub fn App.work(edit self) {
-  claim before App.offer(_, game) {
-    old @inventor is some(busy) and is_new(game.rules, busy.seen)
-  }
-
   // The screen stands still meanwhile, so a slice never waits long for another copy.
   claim before io.update(_, _, wait, _) { wait <= 100ms }
   claim io.update.calls.size <= 1
 
-  if edit @inventor is some(busy) {
-    game = busy.advance() else return
-    @offer(game)
+  if @wants_game {
+    if @ready_count() == 0 and @invent() { @look_at_library() }
+    if @shelf.ready().first() is some(game) { @offer(game) }
   } else if edit @sitting is some(current) {
     current.bout.think(@level)
   }
 }
 
+// Does one slice of inventing, and returns whether that found a game.
+fn App.invent(edit self) -> Bool {
+  @start_inventing()
+  edit busy = @inventor else panic("inventing has started")
+  game = busy.advance() else return false
+  @shelf.add(Find { game, may_repeat_theme: busy.has_given_up_theme() })
+  @inventor = none
+  @waited = 0s
+  true
+}
+
+// Counts a wait for another copy's save, and returns whether a later slice should try again.
+fn App.keeps_waiting(edit self, change: Change) -> Bool {
+  if @waited >= longest_wait { return false }
+  @waited += shelf.patience(change)
+  true
+}
+
 pub spec fn App.counts_as_seen(self, game: Rules) -> Bool { @shelf.contents.seen.has(game) }
 
+// Puts a ready game on the table. Only one copy can note it as seen, and that one gets it.
 fn App.offer(edit self, game: Game) {
   claim @counts_as_seen(game.rules) or @sitting == old @sitting
 
   var notice = "This game is new. Press t to see how it was tested."
-  @shelf.change(:remember(game.rules)) catch e {
-    // Another copy of the program gave this game while this one was inventing it.
-    if e is AlreadySeen(_) { return @start_inventing() }
+  note = Change.remember(game.rules)
+  @shelf.change(note) catch e {
+    if e is AlreadySeen(_) { return }
+    if e is io.Error { reason: :busy, .. } and @keeps_waiting(note) { return }
 
-    // The inventor keeps the game, and the next slice offers it again.
-    if e is io.Error { reason: :busy, .. } and @slices_waited < slices_to_wait {
-      @slices_waited += 1
-      return
-    }
-
+    // Only a game that no other run can take may be played without being noted.
+    @shelf.give_up()
+    if not @shelf.finds.any(find => find.game == game) { return }
     @shelf.remember_later(game.rules)
     notice = "Can't note that you've seen this game: {e}"
   }
@@ -116,13 +156,13 @@ pub fn App.sit_down(edit self, name: Str, game: Game) {
 
   player = recipes.pick(edit @rng, Side.all)
   @sitting = Sitting { name, bout: Contest.new(game, player, @rng.next()) }
-  @inventor = none
+  @wants_game = false
 }
 
 // Whether the player has put moves into a match that isn't over.
 pub fn App.is_mid_match(self) -> Bool {
   bout = @sitting?.bout else return false
-  @inventor is none and not bout.now().is_over() and bout.now().army(bout.player).moves_made > 0
+  not @wants_game and not bout.now().is_over() and bout.now().army(bout.player).moves_made > 0
 }
 
 // Starts the same game again, with the sides swapped.

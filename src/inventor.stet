@@ -24,7 +24,7 @@ pub fn Find.can_follow(self, ahead: [Rules]) -> Bool {
 }
 
 pub type Inventor {
-  pub readonly seen: List<Rules>,  // what the player has been given, oldest first
+  pub readonly seen: List<Rules>,  // the games that were given or are ready, oldest first
   pub readonly effort: Effort,
   pub readonly theme: Theme,
   pub readonly trial: Trial? = none,
@@ -38,21 +38,24 @@ pub type Inventor {
     is_new(game.rules, @seen) and trial.passed_whole_trial(game, @effort)
   }
 
-pub fn Inventor.new(take seen: List<Rules>, effort: Effort, seed: u64) -> Inventor {
+// `held_back` of the last games in `seen` can't be offered for now. The new game may come before or
+// after those, so they don't count toward a theme's rest.
+pub fn Inventor.new(
+  take seen: List<Rules>,
+  effort: Effort,
+  seed: u64,
+  held_back: Size = 0,
+) -> Inventor {
   claim result.seen == seen and result.effort == effort
 
   var rng = random.new(seed)
-  theme = rested_theme(seen, edit rng)
+  recent = last_themes(seen, theme_rest + held_back)
+  theme = recipes.pick(edit rng, Theme.all.filter(each => not recent.has(each)))
   Inventor { seen, effort, theme, rng }
 }
 
 fn last_themes(games: [Rules], count: Size) -> List<Theme> {
   games.last_items(count).map(game => recipes.theme_of(game))
-}
-
-fn rested_theme(seen: [Rules], edit rng: Rng) -> Theme {
-  recent = last_themes(seen, theme_rest)
-  recipes.pick(edit rng, Theme.all.filter(theme => not recent.has(theme)))
 }
 
 // Does one slice of work, and returns the game once there is one. Later calls return it again.
@@ -75,6 +78,8 @@ pub fn Inventor.advance(edit self) -> Game? {
 
   @found
 }
+
+pub fn Inventor.has_given_up_theme(self) -> Bool { @proposals >= candidates_per_theme }
 
 // Returns none if the candidate that was drawn isn't new.
 fn Inventor.next_trial(edit self) -> Trial? {

@@ -55,8 +55,11 @@ fn data_folder() -> Path {
 }
 
 // Takes over the terminal, runs the view until it ends, and then puts the terminal back.
-fn run_on_screen(edit app: App) -> ui.Ending {
+fn run_on_screen(shelf: Shelf, seed: u64) -> ui.Ending {
   (ending, received) = terminal.full_screen(time_to_stop, screen => with ScreenIo = screen.io() {
+    // This takes a ready game, so it mustn't come before there's a screen to show it on.
+    var app = App.new(shelf, seed)
+
     // `ui.run` would isolate the view, and that keeps trial games from using more than one core.
     options = ui.Options { uses_mouse: false, uses_alt: false }
     ui.run_without_undo(options, (edit provider) => with ui.View = edit provider {
@@ -75,8 +78,8 @@ fn main() -> u8 {
     return io.report(1, "novelty: can't read your saved games (library.json): {e}")
   }
 
-  var app = App.new(shelf, options.seed else Random.bytes(8).load_le64(0))
-  ending = run_on_screen(edit app) catch e {
+  seed = options.seed else Random.bytes(8).load_le64(0)
+  ending = run_on_screen(shelf, seed) catch e {
     return io.report(1, "novelty: can't use the terminal: {e}")
   }
 

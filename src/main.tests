@@ -1,7 +1,10 @@
 // These tests run the real main on a fake terminal. Time is simulated, so waiting takes no time.
+import json
 import sockets { FakeSignals }
 import system { FakeDisk, FakeEnv, FakeLog, FakeStdin, FakeStdout }
 import unix { FakeTerminal }
+import ./library { Library }
+import ./samples
 
 const saved_file: [u8] = embed "golden/library.json"
 
@@ -37,6 +40,15 @@ test "the terminal is put back after SIGTERM" {
 test "it says so if there's no terminal" {
   Terminal.attached = false
   expect main() == 1 and Log.lines.any(line => line.contains("can't use the terminal"))
+}
+
+test "a start with no terminal uses up no ready game" {
+  run_as_written()
+  stocked = json.encode(Library { ready: samples.as_ready(samples.assorted[..3]) })
+  io.make_private_folders("/data/novelty")
+  io.save("/data/novelty/library.json", stocked)
+  Terminal.attached = false
+  expect main() == 1 and io.read_text("/data/novelty/library.json") == stocked
 }
 
 test "it won't start with a library that it can't read, and leaves that alone" {

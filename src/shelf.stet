@@ -87,6 +87,10 @@ pub fn Shelf.ready(self) -> List<Game> {
   games
 }
 
+pub fn Shelf.held_back(self) -> Size {
+  if @is_unwritable { @contents.ready.size } else { 0 }
+}
+
 // Makes a game ready, unless it can't follow the others. The next change writes it.
 pub fn Shelf.add(edit self, find: Find) {
   proved require trial.passed_whole_trial(find.game, @effort)

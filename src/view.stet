@@ -20,7 +20,7 @@ pub fn show(edit state: App) {
     false
   })
 
-  if state.inventor is not none { show_inventing(edit state) } else { show_match(edit state) }
+  if state.wants_game { show_inventing(edit state) } else { show_match(edit state) }
   if ui.is_pressed(:char('q')) { ask_to_leave(edit state, :quit) }
   if ui.is_pressed(:char('f')) { state.dialog = :favorites(Browsing {}) }
   match state.dialog {
@@ -35,11 +35,16 @@ pub fn show(edit state: App) {
 }
 
 fn show_inventing(edit state: App) {
-  if state.inventor is some(busy) { trial_view.show_inventing(busy) }
+  if state.ready_count() == 0 and state.inventor is some(busy) {
+    trial_view.show_inventing(busy)
+  } else {
+    ui.column(height: :fill, () => ui.spinner("Waiting for the library"))
+  }
+
   var keys: List<(Str, Str)> = [("f", "favorites"), ("q", "quit")]
   if state.sitting is not none { keys.insert(0, ("Esc", "back to the last game")) }
   key_row(keys)
-  if ui.is_pressed(:escape) { state.stop_inventing() }
+  if ui.is_pressed(:escape) { state.stop_waiting() }
 }
 
 fn show_match(edit state: App) {
@@ -83,7 +88,7 @@ fn ask_to_leave(edit state: App, departure: Departure) {
 fn leave(edit state: App, departure: Departure) {
   state.close_dialog()
   match departure {
-    :new_game => state.start_inventing()
+    :new_game => state.ask_for_game()
     :rematch => state.rematch()
     :quit => ui.quit()
   }

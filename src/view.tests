@@ -161,7 +161,7 @@ const older_library: [u8] = embed "golden/before_strong.json"
 fn results_of_favorite(index: Size) -> Text {
   var rig = Rig.new()
   _ = rig.press("f{"\x1b[B".repeat(index)}\r")
-  expect rig.state.inventor is none
+  expect not rig.state.wants_game
   results = rig.press("t")
   _ = rig.press("t")
   rig.wait_for("Your turn")
@@ -215,7 +215,7 @@ test "a game is named, saved and played again in a later run" {
   var second = Rig.new()
   expect second.press("f").contains("far row")
   expect second.press("\r").contains("quick run · a game of racing")
-  expect second.state.sitting?.bout.game == game_of(race) and second.state.inventor is none
+  expect second.state.sitting?.bout.game == game_of(race) and not second.state.wants_game
 }
 
 test "a name that's taken is refused, and can be mended" {
@@ -294,7 +294,7 @@ test "no keys break the screen, at any size" (choices: List<u8>, seed: u64, colu
   for choice in choices.first_items(60) {
     events = rig.session.active_events()
     rig.session.send_event(events[choice % events.size])
-    if rig.state.inventor is none { rig.session.advance(500ms) }
+    if not rig.state.wants_game { rig.session.advance(500ms) }
     _ = rig.screen()
   }
 

@@ -6,7 +6,7 @@ import unicode
 import ./board { Side }
 import ./contest { Contest, Level }
 import ./inventor { Find, Inventor }
-import ./library { AlreadySeen, Change, Favorite }
+import ./library { AlreadySeen, Change, Favorite, max_ready }
 import ./recipes
 import ./report { Game }
 import ./rules { Rules }
@@ -26,6 +26,8 @@ pub data Browsing { selected: Size = 0, is_deleting: Bool = false, problem: Text
 
 pub type Dialog = trial_results | confirm(Departure) | naming(Naming) | favorites(Browsing)
 
+type Job = fetch | think | invent_ahead
+
 pub type App {
   pub level: Level = :casual,
   pub sitting: Sitting? = none,
@@ -34,6 +36,7 @@ pub type App {
   pub dialog: Dialog? = none,
   pub notice: Text = "",
   shelf: Shelf,
+  listed: List<Favorite> = [],  // the favorites on show, which inventing ahead mustn't reorder
   waited: Duration = 0s,
   rng: Rng,
   seeds: Rng,  // only for inventors, so that playing doesn't change which games are found
@@ -45,6 +48,7 @@ pub fn App.new(take shelf: Shelf, seed: u64) -> App {
   claim result.effort() == shelf.effort
 
   var app = App { shelf, rng: random.stream(seed, 1), seeds: random.new(seed) }
+  app.list_favorites()
   app.ask_for_game()
   app
 }
@@ -89,11 +93,23 @@ pub fn App.stop_waiting(edit self) {
   if @sitting is not none { @wants_game = false }
 }
 
-// Work waits while the favorites are open, so that no new game is used up unseen.
-pub fn App.is_busy(self) -> Bool {
-  if @dialog is some(:favorites(_)) { return false }
-  @wants_game or (@sitting is some(current) and current.bout.needs_thought())
+// What the next slice of work is for, unless the program is at rest.
+fn App.job(self) -> Job? {
+  // The favorites hide the table, so no new game is used up and no move is chosen behind them.
+  is_hidden = @dialog is some(:favorites(_))
+  if @wants_game {
+    return if is_hidden { none } else { :fetch }
+  }
+
+  bout = @sitting?.bout else panic("there's a match unless a game is wanted")
+  if bout.needs_thought() and not is_hidden { return :think }
+
+  // A slice would hold up the move that's about to be played.
+  if bout.has_reply() { return none }
+  if @ready_count() < max_ready or @shelf.needs_catching_up() { :invent_ahead } else { none }
 }
+
+pub fn App.is_busy(self) -> Bool { @job() is not none }
 
 // Does one short slice of inventing or thinking.
 pub fn App.work(edit self) {
@@ -101,11 +117,26 @@ pub fn App.work(edit self) {
   claim before io.update(_, _, wait, _) { wait <= 100ms }
   claim io.update.calls.size <= 1
 
-  if @wants_game {
-    if @ready_count() == 0 and @invent() { @look_at_library() }
-    if @shelf.ready().first() is some(game) { @offer(game) }
-  } else if edit @sitting is some(current) {
-    current.bout.think(@level)
+  match @job() {
+    some(:fetch) => @fetch()
+    some(:think) => if edit @sitting is some(current) { current.bout.think(@level) }
+    some(:invent_ahead) => @invent_ahead()
+    none => {}
+  }
+}
+
+fn App.fetch(edit self) {
+  if @ready_count() == 0 and @invent() { @look_at_library() }
+  if @shelf.ready().first() is some(game) { @offer(game) }
+}
+
+fn App.invent_ahead(edit self) {
+  if not @shelf.needs_catching_up() and not @invent() { return }
+
+  // A game that isn't written is still ready, and the warning comes when it's offered.
+  @shelf.change(:catch_up) catch e {
+    if e is io.Error { reason: :busy, .. } and @keeps_waiting(:catch_up) { return }
+    @shelf.give_up()
   }
 }
 
@@ -176,12 +207,19 @@ pub fn App.rematch(edit self) {
 
 pub fn App.close_dialog(edit self) { @dialog = none }
 
-pub fn App.favorites(self) -> [Favorite] { @shelf.contents.favorites }
+pub fn App.favorites(self) -> [Favorite] { @listed }
+
+fn App.list_favorites(edit self) { @listed = @shelf.contents.favorites }
+
+pub fn App.open_favorites(edit self) {
+  @list_favorites()
+  @dialog = :favorites(Browsing {})
+}
 
 // Saves the game on the table. If nothing was typed, it keeps the name that it has.
 pub fn App.save_as(edit self, typed: Str) {
   claim if succeeds {
-    @favorites().any(saved => old @sitting?.bout.game == saved.game)
+    @shelf.contents.favorites.any(saved => old @sitting?.bout.game == saved.game)
   }
 
   edit current = @sitting else panic("there's no game to save")
@@ -192,6 +230,10 @@ pub fn App.save_as(edit self, typed: Str) {
   @shelf.change(:save(Favorite { name, game: current.bout.game }))
   @notice = "Saved as {name}."
   current.name = name
+  @list_favorites()
 }
 
-pub fn App.delete(edit self, favorite: Favorite) { @shelf.change(:delete(favorite)) }
+pub fn App.delete(edit self, favorite: Favorite) {
+  @shelf.change(:delete(favorite))
+  @list_favorites()
+}

@@ -21,7 +21,7 @@ const cursor_keys: List<(Key, Char, Direction)> = [
   (:right, 'l', :right),
 ]
 
-pub fn show(current: Sitting, level: Level, notice: Str) {
+pub fn show(current: Sitting, level: Level, ready_count: Size, notice: Str) {
   bout = current.bout
   ui.row(gap: 2, () => {
     ui.styled_text(
@@ -36,6 +36,7 @@ pub fn show(current: Sitting, level: Level, notice: Str) {
       width: :fill,
     )
 
+    ui.label("Ready: {ready_count}", style: muted)
     ui.label("Level: {level.title}")
   })
 

@@ -31,6 +31,18 @@ pub const brief = Effort {
   horizon: 5,
 }
 
+// For tests that need several games to be invented.
+pub const hasty = Effort {
+  quick_games: 5,
+  quick_playouts: 10,
+  skill_games: 1,
+  deep_games: 8,
+  deep_playouts: 10,
+  strong_games: 8,
+  strong_playouts: 10,
+  horizon: 2,
+}
+
 pub fn square(name: Str) -> Square { grid.square_at(Int(name[0] - 'a'), Int(name[1] - '1')) }
 
 // Reads "b2" or "a1-b2".
@@ -153,7 +165,7 @@ pub const isolation = Rules {
 
 // Six games of six kinds of thinking, none of them a race, each with results of its own.
 pub const assorted: List<report.Game> = List.filled_by(6, index => {
-  goals: List<rules.Goal?> = [:line(4), :avoid_line(4), :connect, :capture(4), :gather, none]
+  goals: List<rules.Goal?> = [:capture(4), :avoid_line(4), :connect, :line(4), :gather, none]
   var game = game_of(Rules { ..race, goal: goals[index], stuck: :skips })
   game.report.positions_searched = 100 + index
   game

@@ -177,7 +177,7 @@ test "a game isn't made ready behind another copy's of its kind, unless its them
   may_repeat_theme = each(true, false)
   var first = Shelf.open("games"), second = Shelf.open("games")
   second.add(Find { game: game_of(three_in_a_row), may_repeat_theme })
-  first.stock(assorted[0])
+  first.stock(assorted[3])
   second.change(:catch_up)
   expect on_disk().ready.size == if may_repeat_theme { 2 } else { 1 }
 }

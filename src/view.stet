@@ -1,6 +1,6 @@
 // Chooses the screen, runs the background work and handles the keys that aren't moves.
 import extra/term_ui as ui
-import ./app { App, Browsing, Departure, Naming }
+import ./app { App, Departure, Naming }
 import ./favorites_view
 import ./game_view { key_row }
 import ./match_view
@@ -22,7 +22,7 @@ pub fn show(edit state: App) {
 
   if state.wants_game { show_inventing(edit state) } else { show_match(edit state) }
   if ui.is_pressed(:char('q')) { ask_to_leave(edit state, :quit) }
-  if ui.is_pressed(:char('f')) { state.dialog = :favorites(Browsing {}) }
+  if ui.is_pressed(:char('f')) { state.open_favorites() }
   match state.dialog {
     some(:trial_results) => show_trial_results(edit state)
     some(:confirm(departure)) => show_confirmation(edit state, departure)
@@ -48,8 +48,9 @@ fn show_inventing(edit state: App) {
 }
 
 fn show_match(edit state: App) {
+  ready_count = state.ready_count()
   edit current = state.sitting else panic("there's a match unless one is being invented")
-  match_view.show(current, state.level, state.notice)
+  match_view.show(current, state.level, ready_count, state.notice)
   key_row([
     ("n", "new game"),
     ("r", "rematch"),

@@ -3,10 +3,13 @@ import random
 import system { FakeDisk }
 import ./board
 import ./commentary
+import ./library { Favorite, Library }
 import ./recipes { Theme }
 import ./report
 import ./rules { Rules }
-import ./samples { brief, game_of, race, three_in_a_row }
+import ./samples {
+  as_ready, assorted, brief, game_of, hasty, on_disk, put_on_disk, race, three_in_a_row,
+}
 import ./shelf { Shelf }
 import ./trial
 import ./wording
@@ -16,12 +19,12 @@ with Fs, Disk, FileInfo, FileControl = FakeDisk.new()
 // The program on a screen with no terminal.
 data Rig { state: App, session: ui.Session }
 
-fn Rig.new(size: (Int, Int) = (80, 24)) -> Rig {
-  Rig { state: App.new(Shelf.open("games", brief), 1), session: ui.Session.new(size) }
+fn Rig.new(size: (Int, Int) = (80, 24), effort: trial.Effort = brief, seed: u64 = 1) -> Rig {
+  Rig { state: App.new(Shelf.open("games", effort), seed), session: ui.Session.new(size) }
 }
 
-fn playing(game: Rules, size: (Int, Int) = (80, 24)) -> Rig {
-  var rig = Rig.new(size)
+fn playing(game: Rules, size: (Int, Int) = (80, 24), effort: trial.Effort = brief) -> Rig {
+  var rig = Rig.new(size, effort)
   rig.state.sit_down("Test Game", game_of(game))
   if rig.state.sitting?.bout.player == :blue { rig.state.rematch() }
   rig
@@ -34,6 +37,11 @@ fn Rig.screen(edit self) -> Text {
 fn Rig.press(edit self, keys: Str) -> Text {
   @session.send_keys(keys, uses_alt: false)
   @screen()
+}
+
+fn Rig.pass_time(edit self) {
+  @session.advance(50ms)
+  _ = @screen()
 }
 
 fn Rig.wait_for(edit self, text: Str) {
@@ -385,4 +393,136 @@ test "paging down reaches the end of any rules, wherever they're shown" (seed: u
   ending = wording.describe(game).last()?.text.words().last() else panic("there are no rules")
   expect rig.press("\x1b[6~".repeat(20)).contains(" {ending}")
   expect rig.press("\x1b[5~".repeat(20)).contains("Play: Gold")
+}
+
+fn stock(games: [report.Game]) { put_on_disk(Library { ready: as_ready(games) }) }
+
+fn Rig.on_table(self) -> report.Game { @state.sitting?.bout.game else panic("there's no match") }
+
+test "games become ready behind a half-typed name, and change only the count" {
+  set_time_limit(120s)
+  var rig = Rig.new(effort: hasty)
+  rig.wait_for("Ready: 0")
+  rig.wait_for("Your turn")
+  before = rig.press("hk")
+  naming = rig.press("sHalf a na")
+  while rig.state.is_busy() { rig.pass_time() }
+  expect rig.screen() == naming.replace("Ready: 0", "Ready: 3") and naming.contains("Half a na")
+  expect rig.press("\x1b") == before.replace("Ready: 0", "Ready: 3")
+  expect rig.screen().contains("Ready: 3") and rig.session.next_timeout() is none
+
+  expect on_disk().seen.size == 1 and on_disk().ready.size == 3
+  expect Set.of(on_disk().lineup().map(game => recipes.theme_of(game))).size == 4
+}
+
+test "a game that becomes ready leaves the piece in hand and the message" {
+  set_time_limit(120s)
+  var rig = playing(race, effort: hasty)
+  before = rig.press("\t u")
+  expect before.contains("no move to take back") and rig.state.sitting?.bout.picked is not none
+  rig.wait_for("Ready: 1")
+  expect rig.screen() == before.replace("Ready: 0", "Ready: 1")
+}
+
+test "the open favorites don't change when a game becomes ready, whatever another copy did" {
+  set_time_limit(120s)
+  var rig = playing(race, effort: hasty), other = Shelf.open("games", hasty)
+  before = rig.press("sa\rsb\rfx")
+  other.change(:delete(Favorite { name: "a", game: game_of(race) }))
+  while rig.state.ready_count() == 0 { rig.pass_time() }
+  expect rig.screen() == before and before.contains("Delete a for good?")
+  _ = rig.press("y")
+  expect saved_names() == ["b"]
+}
+
+test "inventing pauses until the computer has moved, and goes on when the match is over" {
+  var rig = playing(Rules { ..race, move_limit: 2 })
+  _ = rig.press("d\t \t ")
+  while rig.state.sitting?.bout.is_computers_turn() == true {
+    expect rig.state.inventor is some(busy) and busy.trial is none
+    rig.pass_time()
+  }
+
+  rig.pass_time()
+  expect rig.state.sitting?.bout.now().is_over() == true and rig.state.inventor?.trial is not none
+}
+
+test "a start and n give the oldest ready game at once, with its own results" {
+  stock(assorted[..3])
+  var rig = Rig.new()
+  expect rig.screen().contains("Ready: 2") and rig.on_table() == assorted[0]
+  expect rig.press("t").contains("(100")
+  _ = rig.press("t")
+  rig.wait_for("Your turn")
+  expect rig.press("\t \t n").contains("Abandon this match?")
+  _ = rig.press("\x1b")
+  expect on_disk() == Library { seen: [assorted[0].rules], ready: as_ready(assorted[1..3]) }
+
+  expect rig.press("ny").contains("Ready: 1") and rig.on_table() == assorted[1]
+  expect on_disk().seen == [assorted[0].rules, assorted[1].rules]
+}
+
+test "a rematch, a favorite, a save and a delete use up no ready game" {
+  var rig = playing(race)
+  stock(assorted[..3])
+  expect rig.press("s\rrf\rsSecond\rf\x1b[Bxy\x1b").contains("Ready: 3")
+  expect saved_names() == ["Test Game"] and on_disk().ready == as_ready(assorted[..3])
+  _ = rig.press("n")
+  expect rig.on_table() == assorted[0]
+}
+
+test "the inventing screen takes up the work that was done behind the match" {
+  set_time_limit(120s)
+
+  // A round of one game rejects every candidate.
+  var rig = playing(race, effort: trial.Effort { ..brief, quick_games: 1 })
+  before = rig.press("s\r\t ")
+  while rig.state.inventor?.rejections.size != 6 { rig.state.work() }
+  inventing = rig.press("n")
+  expect inventing.contains("Candidate 7 is playing itself")
+    and inventing.contains("Rejected so far")
+  expect rig.press("\x1b") == before
+  expect rig.press("rn") == inventing
+  expect rig.press("f\rn") == inventing
+}
+
+test "on a full disk, the library's ready games wait for a later run and others are offered" {
+  set_time_limit(120s)
+  stock(assorted[..3])
+  room = Fs.free_bytes
+  Fs.free_bytes = 0
+  var rig = Rig.new(effort: hasty)
+  expect rig.screen().contains("Inventing")
+  rig.wait_for("Can't note")
+  first = rig.on_table()
+  expect rig.screen().contains("Ready: 0") and not assorted.has(first)
+
+  rig.wait_for("Ready: 1")
+  expect rig.press("n").contains("Can't note")
+  expect rig.on_table() != first and not assorted.has(rig.on_table())
+
+  Fs.free_bytes = room
+  expect Rig.new().on_table() == assorted[0]
+}
+
+test "a seed gives the same games, however long they're played" {
+  set_time_limit(120s)
+  runs = [false, true].map(lingers => {
+    io.remove("games/library.json")
+    var rig = Rig.new(effort: hasty, seed: 4), games = List<report.Game>()
+    loop {
+      rig.wait_for("Ready:")
+      games.push(rig.on_table())
+      if games.size == 5 { return games }
+      if lingers {
+        rig.wait_for("Your turn")
+        _ = rig.press("\t \t ry")
+        rig.wait_for("Ready: 3")
+      }
+
+      _ = rig.press("n")
+    }
+  })
+
+  expect runs[0] == runs[1]
 }

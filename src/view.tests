@@ -296,8 +296,9 @@ test "no game is used up while the favorites are open" {
 }
 
 test "no keys break the screen, at any size" (choices: List<u8>, seed: u64, columns: u8, rows: u8) {
+  set_time_limit(120s)
   var rng = random.new(seed)
-  var rig = playing(samples.any_rules(edit rng), (columns, rows / 4))
+  var rig = playing(samples.any_rules(edit rng), (columns, rows / 4), hasty)
   _ = rig.screen()
   for choice in choices.first_items(60) {
     events = rig.session.active_events()

@@ -1,6 +1,7 @@
 // Types into the built program, PROGRAM, on a terminal of its own. It waits for a game to be
 // invented at full effort, plays it to the end at the top level, saves it and finds it in a second
-// run. The screen is never allowed to stand still for long.
+// run. It also has a game invented behind a match, for the next run. The screen is never allowed to
+// stand still for long.
 import exec
 import settings
 import tasks
@@ -17,18 +18,18 @@ const time_to_start_or_end = 5s
 
 type Run { child: exec.Child, screen: tui.Pane }
 
-fn start() -> Run {
+fn start(seed: Int, folder: Setting) -> Run {
   program = settings.program("PROGRAM") else panic("PROGRAM isn't set")
   options = exec.Start {
     input: :terminal,
     output: :terminal,
     rows: 24,
     columns: 80,
-    settings: [exec.EnvVar { name: "XDG_DATA_HOME", value: "data" }],
+    settings: [exec.EnvVar { name: "XDG_DATA_HOME", value: folder }],
     input_permit: exec.any_input(),
   }
 
-  :started(child) = exec.start("{program} 7", options) else panic("it didn't start")
+  :started(child) = exec.start("{program} {seed}", options) else panic("it didn't start")
   var run = Run { child, screen: tui.Pane.new(80, 24, 0) }
   _ = run.screen.push(run.next_output(time_to_start_or_end) else panic("it drew nothing"))
   run
@@ -87,6 +88,21 @@ fn Run.invent_with_long_search(edit self) {
   panic("no long search was shown")
 }
 
+// Presses keys until a game is ready. None may be lost, and most must show within 100 ms.
+fn Run.type_while_inventing(edit self) {
+  var delays = List<Duration>()
+  while @shows("Ready: 0") {
+    for level in ["Strong", "Master", "Novice", "Casual"] {
+      pressed = Clock.monotonic()
+      @press("d", "Level: {level}")
+      delays.push(Clock.monotonic() - pressed)
+    }
+  }
+
+  slow = delays.count(delay => delay > 100ms)
+  if 2 * slow >= delays.size { panic("{slow} of {delays.size} keys were slow") }
+}
+
 fn Run.quit(edit self) {
   @type_keys("q")
 
@@ -95,8 +111,8 @@ fn Run.quit(edit self) {
   if not exec.wait_for_end(@child) is :exited(0) { panic("it didn't end cleanly") }
 }
 
-fn main() {
-  var first = start()
+fn play_and_save() {
+  var first = start(7, "data")
   first.press("", "Inventing")
   first.invent_with_long_search()
   first.press("", "Your turn")
@@ -121,9 +137,30 @@ fn main() {
   first.press("tsKeeper\r", "Saved as Keeper.")
   first.quit()
 
-  var second = start()
-  second.press("", "Inventing")
+  var second = start(7, "data")
+  second.press("", "f favorites")
   second.press("f", "Keeper")
   second.press("\r", "Keeper · a game of")
   second.quit()
+}
+
+fn invent_ahead() {
+  var first = start(4, "ahead")
+  first.press("", "Ready: 0")
+  first.press("", "Your turn")
+  first.type_while_inventing()
+  first.quit()
+
+  var second = start(4, "ahead")
+  while not second.shows("This game is new.") {
+    if second.shows("Inventing") { panic("the ready game wasn't offered") }
+    second.read_output()
+  }
+
+  second.quit()
+}
+
+fn main() {
+  play_and_save()
+  invent_ahead()
 }

@@ -117,6 +117,13 @@ pub fn App.work(edit self) {
   claim before io.update(_, _, wait, _) { wait <= 100ms }
   claim io.update.calls.size <= 1
 
+  // Unless a game or the computer's move is awaited, nothing that the player is doing changes.
+  claim if not old @wants_game
+      and old @sitting is some(current)
+      and not current.bout.needs_thought() {
+    identical(@sitting, old @sitting) and @dialog == old @dialog and @notice == old @notice
+  }
+
   match @job() {
     some(:fetch) => @fetch()
     some(:think) => if edit @sitting is some(current) { current.bout.think(@level) }
@@ -131,6 +138,14 @@ fn App.fetch(edit self) {
 }
 
 fn App.invent_ahead(edit self) {
+  claim identical(self, App {
+    ..old self,
+    shelf: @shelf,
+    inventor: @inventor,
+    seeds: @seeds,
+    waited: @waited,
+  })
+
   if not @shelf.needs_catching_up() and not @invent() { return }
 
   // A game that isn't written is still ready, and the warning comes when it's offered.
@@ -160,9 +175,20 @@ fn App.keeps_waiting(edit self, change: Change) -> Bool {
 
 pub spec fn App.counts_as_seen(self, game: Rules) -> Bool { @shelf.contents.seen.has(game) }
 
+pub spec fn App.never_gave(self, game: Rules) -> Bool { @shelf.contents.never_gave(game) }
+
+pub spec fn App.has_read_back(self, game: Game) -> Bool {
+  any kept in @shelf.contents.ready { kept.rules == game.rules and kept.report == game.report }
+}
+
 // Puts a ready game on the table. Only one copy can note it as seen, and that one gets it.
 fn App.offer(edit self, game: Game) {
   claim @counts_as_seen(game.rules) or @sitting == old @sitting
+  claim before App.sit_down(_, _, seated) {
+    seated == game
+      and (Shelf.change(change: :remember(game.rules)) returned _
+        or (old @shelf.finds).any(find => find.game == game))
+  }
 
   var notice = "This game is new. Press t to see how it was tested."
   note = Change.remember(game.rules)

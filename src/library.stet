@@ -133,3 +133,8 @@ pub fn Library.apply(edit self, change: Change) {
     :catch_up => {}
   }
 }
+
+// So a game that comes back from the file is the one that was written there.
+pub proof fn reads_back(contents: Library) {
+  claim json.try_decode<Library>(json.encode(contents)) == contents
+}

@@ -9,6 +9,7 @@ import terminal
 import extra/term_ui as ui
 import ./app { App }
 import ./contest
+import ./favorites_view
 import ./shelf { Shelf }
 import ./trial
 import ./view
@@ -26,13 +27,24 @@ claim before App.new(shelf, _) {
     and effort.horizon >= 8
 }
 
-// A game only comes to the table if it passed its trial and won't be invented again, or if it's a
-// favorite.
+// A game only comes to the table if its results pass that trial and it won't be invented again, or
+// if it's a favorite.
 claim before App.sit_down(state, _, game) {
-  (trial.passed_whole_trial(game, state.effort()) and state.counts_as_seen(game.rules))
+  (trial.passed_on_paper(game.rules, game.report, state.effort())
+      and state.counts_as_seen(game.rules))
     or state.favorites().any(saved => saved.game == game)
 }
 
+// Those results are only taken on trust for a game that's read from the file, and every game that
+// this run makes ready really passed.
+claim before App.offer(state, game) {
+  state.never_gave(game.rules)
+    and (trial.passed_whole_trial(game, state.effort()) or state.has_read_back(game))
+}
+
+claim before Shelf.add(shelf, find) { trial.passed_whole_trial(find.game, shelf.effort) }
+
+claim never uses App.sit_down except [App.offer, favorites_view.show_list]
 claim never uses contest.Contest.new except [App.sit_down, App.rematch]
 
 // Nothing else writes to the disk, so saved games have one way to change.

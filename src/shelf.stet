@@ -51,6 +51,7 @@ fn Shelf.read(self) -> Library {
 // Goes on from what the file holds, without the ready games that can't be offered any more.
 fn Shelf.adopt(edit self, take found: Library) {
   claim @unwritten == old @unwritten
+  claim every find in @finds { (old @finds).has(find) }
 
   for game in @unwritten { found.seen.push_unique(game) }
   found.weed(@effort)
@@ -78,6 +79,14 @@ pub fn Shelf.lineup(self) -> List<Rules> { lineup_of(@contents, @finds) }
 
 // The games that may be offered, oldest first.
 pub fn Shelf.ready(self) -> List<Game> {
+  claim result.size <= 3
+  claim every game in result {
+    @contents.never_gave(game.rules)
+      and (trial.passed_whole_trial(game, @effort)
+        or @contents.ready.has(Ready { rules: game.rules, report: game.report }))
+      and trial.passed_on_paper(game.rules, game.report, @effort)
+  }
+
   var games = @contents.ready.map(game => Game { rules: game.rules, report: game.report })
 
   // The next run would offer these again.
@@ -110,6 +119,7 @@ pub fn Shelf.change(edit self, change: Change) {
   claim if succeeds and change is :save(favorite) { @contents.favorites.has(favorite) }
   claim every game in old @unwritten { @contents.seen.has(game) }
   claim if fails { @unwritten == old @unwritten }
+  claim every find in @finds { (old @finds).has(find) }
   claim before io.update(_, _, wait, _) { wait <= 1s }
 
   var latest = Library {}, is_different = false
@@ -118,10 +128,7 @@ pub fn Shelf.change(edit self, change: Change) {
     io.update(file_in(@folder), wait: patience(change), f: saved => {
       // Even if the change is refused.
       @adopt(if saved is some(bytes) { json.decode_saved<Library>(bytes) } else { Library {} })
-      latest = copy @contents
-      latest.apply(change)
-      latest.ready += @finds.map(find => entry_for(find))
-      latest.weed(@effort)
+      latest = @after(change)
       encoded = json.encode(latest).into_bytes()
       is_different = saved != encoded[..]
       encoded
@@ -137,6 +144,35 @@ pub fn Shelf.change(edit self, change: Change) {
   @finds = if @is_unwritable { still_fresh(@finds, latest) } else { [] }
   @contents = latest
   @unwritten.clear()
+}
+
+// The library that a change writes.
+fn Shelf.after(self, change: Change) -> Library {
+  claim if succeeds {
+    result.is_fit(@effort)
+      and (every game in @contents.seen { result.seen.has(game) })
+      and (every kept in @contents.favorites {
+        result.favorites.has(kept) or change == :delete(kept)
+      })
+      and every game in result.ready {
+        @contents.ready.has(game) or any find in @finds { entry_for(find) == game }
+      }
+  }
+
+  // A game is noted just once, and is then no longer ready.
+  claim if succeeds and change is :remember(game) {
+    rules.is_new(game, @contents.seen)
+      and result.seen.has(game)
+      and every other in result.ready { rules.can_tell_apart(game, other.rules) }
+  }
+
+  claim if succeeds and change is :save(favorite) { result.favorites.has(favorite) }
+
+  var latest = copy @contents
+  latest.apply(change)
+  latest.ready += @finds.map(find => entry_for(find))
+  latest.weed(@effort)
+  latest
 }
 
 fn entry_for(find: Find) -> Ready { Ready { rules: find.game.rules, report: find.game.report } }

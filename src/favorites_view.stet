@@ -30,6 +30,8 @@ pub fn show_naming(edit state: App, take naming: Naming) {
 }
 
 pub fn show_list(edit state: App, take browsing: Browsing) {
+  claim before App.sit_down(seated, _, game) { seated.favorites().any(saved => saved.game == game) }
+
   favorites = copy state.favorites()
   ui.dialog("favorites", "Favorites", width: :percent(100), height: :percent(100), () => {
     ui.row(height: :fill, gap: 2, () => {

@@ -136,5 +136,5 @@ pub fn Library.apply(edit self, change: Change) {
 
 // So a game that comes back from the file is the one that was written there.
 pub proof fn reads_back(contents: Library) {
-  claim json.try_decode<Library>(json.encode(contents)) == contents
+  claim json.decode_saved<Library>(json.encode(contents)) == contents
 }

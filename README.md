@@ -7,8 +7,10 @@ itself, and then plays it against you, with an opponent that knows no more about
     tmp/main        # or `tmp/main 4`, to repeat the random choices of seed 4
 
 It's best on a terminal of 80 by 24 or more. On four cores, inventing a game usually takes about 11
-seconds. Of 63 games that were timed, 6 took over a minute, and the longest took two minutes. You can
-watch the candidates play meanwhile.
+seconds. Of 63 games that were timed, 6 took over a minute, and the longest took two minutes. So it
+invents behind your match until three games are ready, and the match screen counts them, from
+"Ready: 0" to "Ready: 3". A start, or n, gives you the oldest at once. If none is ready, you can watch
+the candidates play, or go back to your match with Esc while the search goes on.
 
 | Key | |
 |-|-|
@@ -27,8 +29,9 @@ watch the candidates play meanwhile.
 On the board, `·` and `+` are where you may play, `×○×` is what that would capture, `(●)` was played
 last and came from `~`, `×` was just captured, `'●'` has just changed color and `░` is a hole.
 
-Favorites, and the games that you've seen, are kept in novelty/library.json under `$XDG_DATA_HOME`,
-or else under `~/.local/share`.
+Favorites, the games that you've seen and those that are ready are kept in novelty/library.json under
+`$XDG_DATA_HOME`, or else under `~/.local/share`. Several copies share the same three ready games.
+While that file can't be written, its ready games stay there, and you get others, with a warning.
 
 ## The games
 A game combines a board of 4 to 7 squares a side, a way to add or move pieces, a way to capture, a
@@ -54,8 +57,10 @@ results say that none was played.
 - No match lasts more than 80 moves, whatever its rules, and its rules never change.
 - Taking a move back restores exactly the position before your last move, puts down any piece that
   you had picked, and drops any reply that the computer was preparing.
-- A game only comes to the table if it passed its trial, or is one of your favorites, which aren't
-  tried again. The program's trial is at least as large as the one above. For a game that passed:
+- A game only comes to the table if it passed its trial in this run, is a ready game that was read
+  from the library (see "What's taken on trust"), or is on your list of favorites, which aren't tried
+  again. Every game that a run makes ready has passed its trial, whether or not it then waits in the
+  library. The program's trial is at least as large as the one above. For a game that passed:
   - Neither side can force a win in the first 8 moves. This is proved of the game as the program
     enforces it, and not just of its report.
   - Its report has all 160 quick games, 32 deeper ones and 32 at Strong. Neither side won more than 3
@@ -67,13 +72,22 @@ results say that none was played.
   - Its trial games were played by its own rules, and your match is played by the rules that the
     report is about. Who plays the trial games, how long they really think, and adding up each
     round's results are only tested.
-- Inventing starts with a list of every game that was seen or saved when the library was last read,
-  and every game that's still waiting to be noted. The game that it finds differs from each of those
-  in its turn, capture or goal, or else in its squares or starting pieces, however the board is turned
-  or flipped. Where the turn or the goal names a direction, the boards differ as they lie. An offered
-  game is added to the seen games, and the library refuses one just if it already has it in that
-  sense. That the file is read correctly, and that inventing starts again after such a refusal, are
-  only tested.
+- Inventing starts with a list of every game that was seen, saved or ready when the library was last
+  read, and every game that's still waiting to be written. The game that it finds differs from each of
+  those in its turn, capture or goal, or else in its squares or starting pieces, however the board is
+  turned or flipped. Where the turn or the goal names a direction, the boards differ as they lie.
+- However long a game has waited, when it's offered it differs in that sense from every game that was
+  seen or saved when the library was last read. It's added to the seen games, and the library refuses
+  it just if it has already seen it. That the file is read correctly, and that the next game is taken
+  after such a refusal, are only tested.
+- A change leaves the library with at most three ready games. They differ from each other and from
+  every seen or saved game, and each was either there before or made ready by this run.
+- A ready game only comes to the table once the change that notes it as seen has succeeded, unless
+  this run invented it and still holds it in memory. That change takes it out of the ready games.
+  That copies take turns at the file, and that a game isn't both in the file and offered from memory,
+  are only tested.
+- A slice of inventing ahead changes nothing of your match, the piece in your hand, a message or a
+  dialog. That the screen then looks the same, apart from the count, is only tested.
 - A change to the library loses no seen game, and no favorite but the one that it deletes, which
   stays seen. A save adds the game that's on the table, and only one function writes to the disk.
   That it writes the changed library, and that the favorite you selected is the one that's deleted,
@@ -82,6 +96,15 @@ results say that none was played.
 
 The proofs are about calls that return. They don't rule out a panic, or show that a game is ever
 found, and they stop short of what's drawn on the screen.
+
+## What's taken on trust
+A ready game that's read back from the library isn't tried again. It's proved that it's only offered
+if its recorded results meet all that's listed above for a report, and say that no win can be forced
+in the first 8 moves. It's taken on trust that those results are true and that game's own: that the
+trial games were played, by those rules, and that there really is no such forced win.
+
+It's proved that decoding a library gives exactly the one that was encoded. So what's trusted is that
+only this program wrote the file, and that the disk kept it.
 
 ## What's checked as it runs
 - Every move is legal, whether it's yours, the computer's or part of a playout.
@@ -94,6 +117,12 @@ found, and they stop short of what's drawn on the screen.
 - A fair game passes its trial, and a bad one is rejected for the right reason.
 - The screens and keys, the trial results that are shown, each level's playouts, and that the rules,
   the board, the sides' numbers and the trial results fit on 80 by 24.
+- Inventing goes on until three games are ready, pauses for the computer's move, and keeps its place
+  through Esc, a rematch or a favorite. Sound ready games are kept and offered oldest first, their
+  kinds of thinking differ, and a seed gives the same games however long you play.
+- No ready game is offered twice, through crashes, failing disks, power cuts and copies that ask at
+  the same time.
+- While the built program makes a game ready, no key is lost, and most show within a tenth of a second.
 - The screen never stands still for more than half a second, apart from the computer's deliberate
   pause before a move, while the built program invents one game and plays it at Master. It does
   stand still while the library is written, so a very slow disk can hold it for longer, and saving

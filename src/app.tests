@@ -258,15 +258,35 @@ test "no crash, failing disk or power cut has a ready game offered twice" with L
   put_on_disk(Library { favorites: [kept], seen: [isolation], ready: as_ready(assorted[..3]) })
   simulate(() => sim.with_crashes(() => { _ = tasks.map([1, 2], _ => log_first_game()) }))
 
+  // A start uses up at most one game, even if it's cut off before it can show it.
   Disk.restart(Sim.below(9))
+  left = on_disk().ready
+  expect 3 - left.size <= Log.lines.count(line => line.contains("started"))
+
+  earlier = Log.lines.count(line => line.contains("offered"))
   for _ in 0..3 { log_first_game() }
   offers = Log.lines.filter(line => line.contains("offered"))
-  expect Set.of(offers).size == offers.size and not offers.is_empty()
+  expect Set.of(offers).size == offers.size and offers.size == earlier + left.size
+  expect on_disk()
+    == Library { favorites: [kept], seen: [isolation] + assorted[..3].map(game => game.rules) }
+}
+
+test "a game that's noted just before a crash is seen, and not offered" with Log = FakeLog.new() {
+  kept = Favorite { name: "Keeper", game: game_of(race) }
+  put_on_disk(Library { favorites: [kept], seen: [isolation], ready: as_ready(assorted[..3]) })
+
+  // Each comes as one copy finds that the other has noted a game, which that one hasn't shown yet.
+  simulate(replay: "crash(Disk.unlink, 1), crash(Disk.unlink, 2)", () => {
+    sim.with_crashes(() => { _ = tasks.map([1, 2], _ => log_first_game()) })
+  })
+
+  expect Log.lines.filter(line => line.contains("offered")) == ["offered 102"]
   expect on_disk()
     == Library { favorites: [kept], seen: [isolation] + assorted[..3].map(game => game.rules) }
 }
 
 fn log_first_game() {
+  Log.line("started")
   state = launch() catch _ { return }
   if state.on_table() is some(game) { Log.line("offered {game.report.positions_searched}") }
 }

@@ -4,7 +4,8 @@
 None.
 
 ## Rules that must always hold
-1. The rules on my screen are exactly the rules that are enforced, ties and having no move included.
+1. The rules on my screen are exactly the rules that are enforced, ties and having no move included,
+   whichever way round the board is.
 2. Every game ends, and until it does, the player to move has a move.
 3. I'm never offered a game whose trial showed a lopsided advantage, constant draws or a quick forced
    win, and the results that I see are that game's own. I'm never offered a new game that was
@@ -17,6 +18,9 @@ None.
 8. A game that waited is as new and as well tried as one that I waited for, and no ready game is
    offered twice, whatever crashes and however many copies run.
 9. Inventing ahead never changes my match, freezes the screen, or loses a favorite or a seen game.
+10. Turning the board never changes the match: not the position, whose turn it is, the moves that I
+    may make, or the computer's reply.
+11. Pressing v twice leaves the board, the cursor and the piece in my hand exactly as they were.
 
 ## Other rules that a player would notice
 - The player's side is drawn by lot for a new game or a favorite. Gold always moves first.
@@ -59,6 +63,15 @@ None.
   While the list of favorites is open, only a delete changes it.
 - The computer tries every move once, even at Novice, and stops early if it's sure of the result.
 - The level starts at Casual in each run. A change takes effect when the computer next starts to think.
+- On a turned board, row 1 is at the top and column a is at the right. The numbers stay on the left and
+  the letters underneath, and every square keeps its name.
+- The cursor's keys follow the screen. Tab goes from left to right and then down it, and wraps round.
+- The rules beside a turned board give their directions as the player sees them: "the topmost empty
+  square of a column", forward is "Gold down, Blue up", and the far row is "the bottom for Gold". The
+  list of favorites always words them for an unturned board.
+- A board stays turned until v is pressed again, even while its match waits behind the inventing screen.
+  Every match begins unturned, and nothing about it is saved. In a dialog or on the inventing screen, v
+  turns nothing.
 - Once the player has moved, n, r and q ask before abandoning the match. Ctrl-C and choosing a
   favorite don't.
 - A favorite holds a game's rules and trial results, and not a match in progress.

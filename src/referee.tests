@@ -1,7 +1,7 @@
 // A slow referee that knows a game only as a player does, from its sentences and a picture of the
 // board. It calls none of the program's code, so the two agree only if the sentences are exact.
 
-// A column and a row, counted from the bottom left.
+// A column and a row, counted from the bottom left of the screen.
 pub type Spot = (Int, Int)
 
 // `cells` has G for Gold, B for Blue, # for a hole and . for an empty square.
@@ -59,6 +59,10 @@ fn Referee.may_add(self, side: Char, spot: Spot) -> Bool {
     return not @spots('.').any(other => other.0 == spot.0 and other.1 < spot.1)
   }
 
+  if @says("topmost empty square of a column") {
+    return not @spots('.').any(other => other.0 == spot.0 and other.1 > spot.1)
+  }
+
   if @says("touches one of yours at a side or corner") {
     return @touches(spot, sides_and_corners, side)
   }
@@ -85,6 +89,10 @@ fn Referee.ways(self, side: Char) -> List<Spot> {
   if @says("like a chess knight") { return knight_jumps }
   if @says("straight or diagonally forward (Gold up, Blue down)") {
     return sides_and_corners.filter(way => way.1 == if side == 'G' { 1 } else { -1 })
+  }
+
+  if @says("straight or diagonally forward (Gold down, Blue up)") {
+    return sides_and_corners.filter(way => way.1 == if side == 'G' { -1 } else { 1 })
   }
 
   []
@@ -195,6 +203,10 @@ fn Referee.has_done_goal(self) -> Bool {
 
   if @says("a piece on the far row (the top for Gold, the bottom for Blue)") {
     return own.any(spot => spot.1 == if is_gold { @height - 1 } else { 0 })
+  }
+
+  if @says("a piece on the far row (the bottom for Gold, the top for Blue)") {
+    return own.any(spot => spot.1 == if is_gold { 0 } else { @height - 1 })
   }
 
   if @says("all your pieces form one group, joined at sides or corners") {

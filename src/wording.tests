@@ -6,8 +6,8 @@ import ./referee { Referee, Spot }
 import ./samples
 import ./rules { Movement }
 
-fn page(game: Rules) -> Text {
-  describe(game).map(paragraph => "{paragraph.topic}: {paragraph.text}").join("\n")
+fn page(game: Rules, is_turned: Bool = false) -> Text {
+  describe(game, is_turned).map(paragraph => "{paragraph.topic}: {paragraph.text}").join("\n")
 }
 
 test "a game that can't be tied says so" {
@@ -37,62 +37,72 @@ test "a game that's counted says when, what and who wins a tie" {
     """
 }
 
-fn spot(square: grid.Square) -> Spot { (grid.column_of(square), grid.row_of(square)) }
+// Where the player sees a square.
+fn spot(field: Board, is_turned: Bool, square: grid.Square) -> Spot {
+  (column, row) = (grid.column_of(square), grid.row_of(square))
+  if is_turned { (field.width - 1 - column, field.height - 1 - row) } else { (column, row) }
+}
 
 fn mark(side: Side) -> Char {
   if side is :gold { 'G' } else { 'B' }
 }
 
-fn picture(now: Position) -> Map<Spot, Char> {
+fn picture(now: Position, is_turned: Bool) -> Map<Spot, Char> {
+  field = now.rules.board
   var cells = Map<Spot, Char>()
-  grid.for_each(now.rules.board.outline(), square => cells[spot(square)] = '#')
-  grid.for_each(now.ground(), square => cells[spot(square)] = '.')
+  grid.for_each(field.outline(), square => cells[spot(field, is_turned, square)] = '#')
+  grid.for_each(now.ground(), square => cells[spot(field, is_turned, square)] = '.')
   for side in Side.all {
-    grid.for_each(now.pieces(side), square => cells[spot(square)] = mark(side))
+    grid.for_each(now.pieces(side), square => cells[spot(field, is_turned, square)] = mark(side))
   }
 
   cells
 }
 
 // Plays at random, and compares the program with the referee after every move.
-fn check_with_referee(game: Rules, edit rng: random.Rng) {
+fn check_with_referee(game: Rules, is_turned: Bool, edit rng: random.Rng) {
+  field = game.board
   var now = Position.start(game)
   var judge = Referee {
-    text: page(game),
-    width: game.board.width,
-    height: game.board.height,
-    cells: picture(now),
+    text: page(game, is_turned),
+    width: field.width,
+    height: field.height,
+    cells: picture(now, is_turned),
   }
 
   judge.begin_turn()
   loop {
     moves = now.legal_moves()
+    as_seen = moves.map(move => {
+      (move.from.map(from => spot(field, is_turned, from)), spot(field, is_turned, move.to))
+    })
+
     allowed = judge.moves()
-    expect picture(now) == judge.cells
+    expect picture(now, is_turned) == judge.cells
     expect moves.size == allowed.size
-    expect Set.of(moves.map(move => (move.from.map(from => spot(from)), spot(move.to))))
-      == Set.of(allowed)
+    expect Set.of(as_seen) == Set.of(allowed)
     if now.outcome is some(outcome) {
       expect judge.winner == (outcome.winner.map(side => mark(side)) else '=')
       return
     }
 
     expect judge.mover == mark(now.mover) and judge.winner is none
-    move = moves[rng.below(moves.size)]
-    now.play(move)
-    judge.play(move.from.map(from => spot(from)), spot(move.to))
+    chosen = rng.below(moves.size)
+    now.play(moves[chosen])
+    judge.play(as_seen[chosen].0, as_seen[chosen].1)
   }
 }
 
 test "a referee who only reads the rules agrees about every move and result" {
   set_time_limit(120s)
+  is_turned = each(false, true)
   for seed in 0..1500 {
     var rng = random.new(seed)
-    check_with_referee(samples.any_rules(edit rng), edit rng)
+    check_with_referee(samples.any_rules(edit rng), is_turned, edit rng)
   }
 }
 
 test "the referee agrees about generated rules too" (game: Rules, seed: Int) {
   var rng = random.new(seed)
-  check_with_referee(game, edit rng)
+  check_with_referee(game, each(false, true), edit rng)
 }

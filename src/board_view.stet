@@ -46,18 +46,28 @@ pub fn scale_for(field: Board, columns: Int, rows: Int) -> Scale {
     else :compact
 }
 
-pub fn show(now: Position, marks: Marks, scale: Scale) {
+// A board that `is_turned` has row 1 at the top and column a at the right.
+pub fn show(now: Position, marks: Marks, scale: Scale, is_turned: Bool = false) {
   field = now.rules.board
   ui.canvas(:fixed(scale.columns(field)), :fixed(scale.rows(field)), (edit frame) => {
-    draw_lines(edit frame, field, scale)
-    grid.for_each(field.outline(), square => draw_square(edit frame, now, marks, scale, square))
+    draw_lines(edit frame, field, scale, is_turned)
+    grid.for_each(field.outline(), square => {
+      draw_square(edit frame, now, marks, scale, is_turned, square)
+    })
   })
 }
 
-fn Scale.left_of(self, column: Int) -> Int { margin + 1 + column * (@width + 1) }
-fn Scale.top_of(self, field: Board, row: Int) -> Int { 1 + (field.height - 1 - row) * @row_pitch }
+fn Scale.left_of(self, field: Board, is_turned: Bool, column: Int) -> Int {
+  from_left = if is_turned { field.width - 1 - column } else { column }
+  margin + 1 + from_left * (@width + 1)
+}
 
-fn draw_lines(edit frame: Frame, field: Board, scale: Scale) {
+fn Scale.top_of(self, field: Board, is_turned: Bool, row: Int) -> Int {
+  from_top = if is_turned { row } else { field.height - 1 - row }
+  1 + from_top * @row_pitch
+}
+
+fn draw_lines(edit frame: Frame, field: Board, scale: Scale, is_turned: Bool) {
   bottom = scale.rows(field) - 2
   for y in 0..=bottom {
     (left, between, right, fill) = if y == 0 {
@@ -75,12 +85,12 @@ fn draw_lines(edit frame: Frame, field: Board, scale: Scale) {
   }
 
   for row in 0..field.height {
-    frame.put(0, scale.top_of(field, row) + scale.height / 2, "{row + 1}", line_style)
+    frame.put(0, scale.top_of(field, is_turned, row) + scale.height / 2, "{row + 1}", line_style)
   }
 
   for column in 0..field.width {
     frame.put(
-      scale.left_of(column) + scale.width / 2,
+      scale.left_of(field, is_turned, column) + scale.width / 2,
       bottom + 1,
       grid.column_name(column),
       line_style,
@@ -88,9 +98,16 @@ fn draw_lines(edit frame: Frame, field: Board, scale: Scale) {
   }
 }
 
-fn draw_square(edit frame: Frame, now: Position, marks: Marks, scale: Scale, square: Square) {
-  x = scale.left_of(grid.column_of(square))
-  y = scale.top_of(now.rules.board, grid.row_of(square))
+fn draw_square(
+  edit frame: Frame,
+  now: Position,
+  marks: Marks,
+  scale: Scale,
+  is_turned: Bool,
+  square: Square,
+) {
+  x = scale.left_of(now.rules.board, is_turned, grid.column_of(square))
+  y = scale.top_of(now.rules.board, is_turned, grid.row_of(square))
   middle = y + scale.height / 2
   if not has(now.ground(), square) {
     for line in 0..scale.height { frame.put(x, y + line, "░".repeat(scale.width), line_style) }

@@ -36,6 +36,7 @@ pub type Contest {
   pub readonly player: Side,
   pub readonly cursor: Square,
   pub readonly picked: Square? = none,
+  pub readonly is_turned: Bool = false,  // the player sees the board from Blue's side
   computer: Computer = :waiting,
   rng: Rng,
 }
@@ -69,17 +70,23 @@ pub fn Contest.can_pick(self, square: Square) -> Bool {
   @is_players_turn() and @now().targets(square) != 0
 }
 
-// The cursor stops at the board's edges.
-pub fn Contest.move_cursor(edit self, direction: grid.Direction) {
+pub fn Contest.turn_board(edit self) { @is_turned = not @is_turned }
+
+// The cursor goes that way on the screen, and stops at the board's edges.
+pub fn Contest.move_cursor(edit self, on_screen: grid.Direction) {
+  direction = if @is_turned { on_screen.opposite() } else { on_screen }
   next = grid.shift(grid.only(@cursor), direction) & @now().rules.board.outline()
   if next != 0 { @cursor = grid.lowest(next) }
 }
 
-// Goes to the next square where there's something to do, in reading order or against it.
+// Goes to the next square where there's something to do, in the screen's reading order or against
+// it.
 pub fn Contest.jump_cursor(edit self, is_backward: Bool = false) {
   stops = grid.list(@now().ground())
     .filter(square => grid.has(@targets(), square) or (@picked is none and @can_pick(square)))
-  sign = if is_backward { -1 } else { 1 }
+
+  // A half turn reverses the reading order.
+  sign = if is_backward != @is_turned { -1 } else { 1 }
   nearest = stops.min_by(
     square => (sign * (reading_order(square) - reading_order(@cursor)) - 1).floor_mod(64)
   )

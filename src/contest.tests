@@ -1,4 +1,4 @@
-import ./samples { game_of, race, square }
+import ./samples { game_of, isolation, race, square }
 
 fn Contest.choose_at(edit self, name: Str) {
   @cursor = square(name)
@@ -41,6 +41,40 @@ test "the cursor stays on the board, and jumps between choices" {
   bout.choose()
   bout.jump_cursor()
   expect bout.cursor == square("d3")
+}
+
+test "on a turned board, the cursor goes the way that it's seen to, and stops at each edge" {
+  (way, next, edge) = each(
+    (grid.Direction.up, "c3", "c1"),
+    (:down, "c5", "c6"),
+    (:left, "d4", "e4"),
+    (:right, "b4", "a4"),
+  )
+
+  var bout = Contest.new(game_of(isolation), :gold, 1)
+  bout.turn_board()
+  bout.move_cursor(way)
+  expect bout.cursor == square(next)
+  for _ in 0..9 { bout.move_cursor(way) }
+  expect bout.cursor == square(edge)
+}
+
+fn Contest.jumps(edit self, count: Size, is_backward: Bool = false) -> Text {
+  List
+    .filled_by(count, _ => {
+      @jump_cursor(is_backward)
+      grid.name(@cursor)
+    })
+    .join(" ")
+}
+
+test "on a turned board, jumps go through the choices from left to right and then down" {
+  var bout = Contest.new(game_of(race), :gold, 1)
+  bout.turn_board()
+  expect bout.jumps(6) == "e2 d2 c2 b2 a2 e2"
+  expect bout.jumps(3, is_backward: true) == "a2 b2 c2"
+  bout.choose()
+  expect bout.jumps(4) == "d3 c3 b3 d3"
 }
 
 test "a move that's taken back gets no reply, however far the computer had got" {
@@ -90,4 +124,27 @@ test "each level runs the playouts that README.md gives" {
   set_time_limit(120s)
   (level, playouts) = each((Level.novice, 30), (:casual, 400), (:strong, 4000), (:master, 60_000))
   expect playouts_before_last_slice(level) == max(playouts - playouts_per_slice, 0)
+}
+
+test "turning the board at any moment changes no match" (seed: u64, player: Side) {
+  var rng = random.new(seed)
+  var plain = Contest.new(game_of(samples.any_rules(edit rng)), player, seed)
+  var turning = copy plain
+  while not plain.now().is_over() {
+    if rng.chance(0.5) { turning.turn_board() }
+    if plain.is_players_turn() {
+      plain.jump_cursor()
+      turning.cursor = plain.cursor
+      plain.choose()
+      turning.choose()
+    } else if plain.has_reply() {
+      plain.play_reply()
+      turning.play_reply()
+    } else {
+      plain.think(:casual)
+      turning.think(:casual)
+    }
+
+    expect turning.course == plain.course and turning.targets() == plain.targets()
+  }
 }

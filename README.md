@@ -19,6 +19,7 @@ the candidates play, or go back to your match with Esc while the search goes on.
 | Space or Enter | pick a piece and show its moves, or play to a square |
 | Esc | put the piece down |
 | u or Backspace | take your last move back, with the computer's reply |
+| v | give the board a half turn, or turn it back. The cursor's keys and the rules' directions follow what you see |
 | n, r | a new game, or a rematch with the sides swapped |
 | d | the level: Novice, Casual, Strong or Master (30, 400, 4,000 or 60,000 playouts a move) |
 | t | this game's trial results |

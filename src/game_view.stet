@@ -15,23 +15,23 @@ const widest_rules = 72
 pub const narrowest_board = 28
 
 // `below_board` draws up to `extra_rows` rows under the board.
-pub fn show(now: Position, marks: Marks, extra_rows: Size, below_board: fn()) {
+pub fn show(now: Position, marks: Marks, is_turned: Bool, extra_rows: Size, below_board: fn()) {
   ui.with_size((columns, rows) => ui.row(height: :fill, gap: 2, () => {
     scale =
       board_view.scale_for(now.rules.board, max(columns - rules_columns, 32), rows - extra_rows)
     ui.column(width: :fixed(max(scale.columns(now.rules.board), narrowest_board)), () => {
-      board_view.show(now, marks, scale)
+      board_view.show(now, marks, scale, is_turned)
       below_board()
     })
 
-    show_rules(now.rules)
+    show_rules(now.rules, is_turned)
   }))
 }
 
 // On a terminal that's too small for them, Page Up and Page Down scroll the rules. With
 // `takes_paging`, they do so even if a control that uses those keys has the focus.
-pub fn show_rules(game: Rules, takes_paging: Bool = false) {
-  paragraphs = wording.describe(game).map(paragraph => runs_of(paragraph))
+pub fn show_rules(game: Rules, is_turned: Bool = false, takes_paging: Bool = false) {
+  paragraphs = wording.describe(game, is_turned).map(paragraph => runs_of(paragraph))
   ui.with_size((room, rows) => {
     columns = min(room, widest_rules)
     needed = paragraphs.sum(runs => tui.wrap(runs, columns).size)

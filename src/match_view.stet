@@ -40,7 +40,7 @@ pub fn show(current: Sitting, level: Level, ready_count: Size, notice: Str) {
     ui.label("Level: {level.title}")
   })
 
-  game_view.show(bout.now(), marks(bout), standing_rows(bout) + 1, () => {
+  game_view.show(bout.now(), marks(bout), bout.is_turned, standing_rows(bout) + 1, () => {
     for side in Side.all { ui.styled_text(standing(bout, bout.now(), side)) }
     limit = if bout.now().rules.move_limit is some(most) { " of {most}" } else { "" }
     ui.label("  Moves played: {bout.now().moves_played()}{limit}", style: muted)
@@ -104,6 +104,7 @@ pub fn handle_keys(edit bout: Contest) {
   if ui.is_pressed(:escape) { bout.put_down() }
   if ui.is_pressed(:char(' ')) or ui.is_pressed(:enter) { bout.choose() }
   if ui.is_pressed(:char('u')) or ui.is_pressed(:backspace) { bout.take_back() }
+  if ui.is_pressed(:char('v')) { bout.turn_board() }
   if bout.has_reply() and ui.after("reply {bout.now().moves_played()}", reply_pause) {
     bout.play_reply()
   }

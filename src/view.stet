@@ -54,6 +54,7 @@ fn show_match(edit state: App) {
   key_row([
     ("n", "new game"),
     ("r", "rematch"),
+    ("v", "rotate"),
     ("d", "level"),
     ("t", "trial"),
     ("s", "save"),

@@ -3,12 +3,13 @@ import random
 import system { FakeDisk }
 import ./board
 import ./commentary
+import ./contest { Contest }
 import ./library { Favorite, Library }
 import ./recipes { Theme }
 import ./report
 import ./rules { Rules }
 import ./samples {
-  as_ready, assorted, brief, game_of, hasty, on_disk, put_on_disk, race, three_in_a_row,
+  as_ready, assorted, brief, game_of, hasty, isolation, on_disk, put_on_disk, race, three_in_a_row,
 }
 import ./shelf { Shelf }
 import ./trial
@@ -328,12 +329,16 @@ fn halves(screen: Str) -> (Text, Text) {
 
 test "every word of the rules is on an 80 by 24 screen" {
   set_time_limit(120s)
+  is_turned = each(false, true)
   var rng = random.new(1)
   for index in 0..800 {
     game = recipes.propose(Theme.all[index % Theme.all.size], edit rng)
-    words = wording.describe(game).map(part => "{part.topic}:{part.text}").join("").replace(" ", "")
+    words = wording.describe(game, is_turned)
+      .map(part => "{part.topic}:{part.text}")
+      .join("")
+      .replace(" ", "")
     var rig = playing(game)
-    expect halves(rig.screen()).1.contains(words)
+    expect halves(rig.press(if is_turned { "v" } else { "" })).1.contains(words)
   }
 }
 
@@ -526,4 +531,181 @@ test "a seed gives the same games, however long they're played" {
   })
 
   expect runs[0] == runs[1]
+}
+
+const up = "\x1b[A"
+const shift_tab = "\x1b[Z"
+
+// Three queens a side, which leave holes behind them.
+const queens = Rules {
+  board: board.Board { width: 5, height: 5, shape: :no_corners, setup: :home_rows },
+  turn: :move(rules.Movement { gait: :queen, crumbles: true }),
+}
+
+// The board's rows from the top, and then its letters, without their spaces.
+fn board_lines(screen: Str) -> List<Text> {
+  lines = screen.lines()
+  bottom = lines.find_where(line => line.contains("┘")) else panic("no board is shown")
+  width = lines[bottom].cut_text("┘").0.char_count() + 1
+  shown = lines[..=bottom].filter(line => line.get(0) is some('1'..='7')) + [lines[bottom + 1]]
+  shown.map(
+    line => line.char_list().first_items(width).map(char => "{char}").join("").replace(" ", "")
+  )
+}
+
+// The rows' numbers from the top, and the letters from the left, such as "4321 abcd".
+fn labels(screen: Str) -> Text {
+  lines = board_lines(screen)
+  numbers = lines[..lines.size - 1].map(line => "{line[..1]}").join("")
+  "{numbers} {lines[lines.size - 1]}"
+}
+
+// The square that the cursor is drawn on, by the labels beside and below it.
+fn cursor_on(screen: Str) -> Text {
+  lines = board_lines(screen)
+  row = lines.first_where(line => line.contains("[")) else panic("there's no cursor")
+  column = row.cut('[').0.count("│") - 1
+  "{lines[lines.size - 1][column..=column]}{row[..1]}"
+}
+
+test "v turns the board, and the cursor keeps its square and follows the screen" {
+  var rig = playing(isolation)
+  before = rig.screen()
+  expect labels(before) == "654321 abcde" and cursor_on(before) == "c4"
+  turned = rig.press("v")
+  expect labels(turned) == "123456 edcba" and cursor_on(turned) == "c4"
+  expect cursor_on(rig.press(up)) == "c3"
+  expect cursor_on(rig.press("h")) == "d3" and rig.screen().contains("Space plays d3")
+  expect cursor_on(rig.press(up.repeat(5))) == "d1"
+}
+
+test "on a turned board, Tab goes from left to right and then down the screen" {
+  var rig = playing(isolation)
+  expect cursor_on(rig.press("v{shift_tab}")) == "d4"
+  for next in ["c4", "b4", "a4", "e5"] { expect cursor_on(rig.press("\t")) == next }
+  expect cursor_on(rig.press("jllll")) == "a6"
+  expect cursor_on(rig.press("\t")) == "e1"
+}
+
+// A match in which the player is Blue, and the computer happened to open with this move.
+fn opened_with(game: Rules, opening: Str) -> Contest {
+  for seed in 0..1000 {
+    var bout = Contest.new(game_of(game), :blue, u64(seed))
+    bout.think(:novice)
+    bout.play_reply()
+    if bout.now().last_move == samples.move(opening) { return bout }
+  }
+
+  panic("it never opened with {opening}")
+}
+
+test "the board turns with a piece in hand, and stays turned through a move and a take-back" {
+  var rig = playing(queens)
+  rig.state.sitting = app.Sitting { name: "B", bout: opened_with(queens, "b1-b3") }
+  holding = rig.press("kkl ")
+  expect board_lines(holding) == [
+    "5│░░░│○│○│[○]│░░░│",
+    "4│││+│+│+│",
+    "3││(●)││+││",
+    "2││││+││",
+    "1│░░░│░░░│●│●│░░░│",
+    "abcde",
+  ]
+
+  turned = rig.press("v")
+  expect board_lines(turned) == [
+    "1│░░░│●│●│░░░│░░░│",
+    "2││+││││",
+    "3││+││(●)││",
+    "4│+│+│+│││",
+    "5│░░░│[○]│○│○│░░░│",
+    "edcba",
+  ]
+
+  expect turned.contains("Gold played b1-b3")
+  expect rig.press("v") == holding
+  expect rig.press("v{up}{up} ").contains("Blue played d5-d3")
+  rig.wait_for("Gold played")
+  expect board_lines(rig.press("u"))[4..] == ["5│░░░│○│○│○│░░░│", "edcba"]
+}
+
+fn Rig.bout(self) -> read Contest { (@state.sitting else panic("there's no match")).bout }
+
+// Plays Gold at Strong to the end, always making the first legal move.
+fn match_at_strong(turns_while_waiting: Bool) -> Rig {
+  var rig = playing(queens)
+  expect rig.press("d").contains("Level: Strong")
+  while not rig.bout().now().is_over() {
+    if rig.bout().is_players_turn() {
+      move = rig.bout().now().legal_moves()[0]
+      for square in [move.from, move.to] {
+        while rig.bout().cursor != square { _ = rig.press("\t") }
+        _ = rig.press(" ")
+      }
+    } else if turns_while_waiting {
+      before = labels(rig.screen())
+      expect labels(rig.press("v")) != before
+    }
+
+    rig.pass_time()
+  }
+
+  rig
+}
+
+test "turning the board while the computer thinks changes no reply, and it still turns at the end" {
+  set_time_limit(120s)
+  plain = match_at_strong(false)
+  var turning = match_at_strong(true)
+  expect turning.bout().course == plain.bout().course
+  expect Set.of([labels(turning.screen()), labels(turning.press("v"))])
+    == Set.of(["54321 abcde", "12345 edcba"])
+}
+
+test "the board stays turned through dialogs and the inventing screen, but no match begins turned" {
+  (unturned, turned) = ("54321 abcde", "12345 edcba")
+  var rig = playing(queens)
+  expect labels(rig.press("vsvivid\r")) == turned and saved_names() == ["vivid"]
+  for keys in ["tv\x1b", "fv\x1b", "sv\x1b", "nv\x1b"] { expect labels(rig.press(keys)) == turned }
+  expect rig.press("\t \t qv").contains("Abandon this match?")
+  expect labels(rig.press("\x1bu")) == turned
+
+  expect labels(rig.press("r")) == unturned
+  expect labels(rig.press("v")) == turned
+  expect labels(rig.press("f\r")) == unturned
+  stock(assorted[..1])
+  expect labels(rig.press("vn")) == "654321 abcde" and rig.on_table() == assorted[0]
+}
+
+test "the inventing screen's board never turns" {
+  var rig = playing(queens)
+  _ = rig.press("vn")
+  rig.wait_for("┘")
+  inventing = rig.screen()
+  expect inventing.contains("Inventing") and labels(inventing).contains("4321 abcd")
+  expect rig.press("v") == inventing
+}
+
+test "a turned board stays turned at every size" {
+  var rig = playing(isolation)
+  _ = rig.press("vkkl")
+  for size in [(80, 24), (140, 45), (60, 18)] {
+    rig.session.resize(size)
+    screen = rig.screen()
+    expect labels(screen) == "123456 edcba" and cursor_on(screen) == "b2"
+    expect screen.contains("┌───────┬") == (size.0 == 140)
+  }
+}
+
+test "the rules beside a turned board give directions as they look, but a favorite's don't turn" {
+  var rig = playing(race, (140, 45))
+  turned = halves(rig.press("s\rv")).1
+  expect turned.contains("(Golddown,Blueup)") and turned.contains("thebottomforGold,thetopforBlue")
+  expect rig.press("f").contains("Gold up")
+}
+
+test "v is in the row of keys, which still takes one line of an 80 by 24 screen" {
+  var rig = playing(race)
+  expect rig.screen().lines()[23].trim_end()
+    == "n new game  r rematch  v rotate  d level  t trial  s save  f favorites  q quit"
 }

@@ -58,6 +58,9 @@ results say that none was played.
 - No match lasts more than 80 moves, whatever its rules, and its rules never change.
 - Taking a move back restores exactly the position before your last move, puts down any piece that
   you had picked, and drops any reply that the computer was preparing.
+- Turning the board changes only which way round it is. The position, whose turn it is, the cursor, the
+  piece in your hand and the computer's thinking so far stay as they were, so turning it twice changes
+  nothing. That your moves and the computer's replies are then the same either way round is only tested.
 - A game only comes to the table if it passed its trial in this run, is a ready game that was read
   from the library (see "What's taken on trust"), or is on your list of favorites, which aren't tried
   again. Every game that a run makes ready has passed its trial, whether or not it then waits in the
@@ -113,11 +116,14 @@ only this program wrote the file, and that the disk kept it.
 
 ## What's only tested
 - The rules on screen are the rules enforced. A separate referee, which reads only the sentences and
-  the starting board, has to agree on every legal move and result in 1,500 random games. That test
-  also shows that a match that isn't over has a move to make.
+  the starting board, has to agree on every legal move and result in 1,500 random games, with the
+  board each way round. That test also shows that a match that isn't over has a move to make.
 - A fair game passes its trial, and a bad one is rejected for the right reason.
 - The screens and keys, the trial results that are shown, each level's playouts, and that the rules,
   the board, the sides' numbers and the trial results fit on 80 by 24.
+- On a turned board, every square keeps its name and its marks at each size, and the cursor's keys
+  follow the screen. It stays turned through moves, take-backs, dialogs, resizing and the inventing
+  screen, and every match begins unturned.
 - Inventing goes on until three games are ready, pauses for the computer's move, and keeps its place
   through Esc, a rematch or a favorite. Sound ready games are kept and offered oldest first, their
   kinds of thinking differ, and a seed gives the same games however long you play.

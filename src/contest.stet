@@ -70,7 +70,12 @@ pub fn Contest.can_pick(self, square: Square) -> Bool {
   @is_players_turn() and @now().targets(square) != 0
 }
 
-pub fn Contest.turn_board(edit self) { @is_turned = not @is_turned }
+pub fn Contest.turn_board(edit self) {
+  // Nothing else changes, not even the computer's thinking, so a second turn undoes the first.
+  claim identical(self, Contest { ..old self, is_turned: not old @is_turned })
+
+  @is_turned = not @is_turned
+}
 
 // The cursor goes that way on the screen, and stops at the board's edges.
 pub fn Contest.move_cursor(edit self, on_screen: grid.Direction) {

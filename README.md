@@ -55,60 +55,60 @@ didn't. Favorites that were saved before there was a round at Strong aren't trie
 results say that none was played.
 
 ## What's proved
+The proofs don't rule out a panic, or show that a game is ever found. They stop short of the keys, the
+screen and the library's file. So "seen", "saved" and "ready" below mean the games that the running
+program knows of. **That it takes in every game from the file, and writes them all back, is only
+tested.**
+
+**Your match**
 - No match lasts more than 80 moves, whatever its rules, and its rules never change.
 - Taking a move back restores exactly the position before your last move, puts down any piece that
   you had picked, and drops any reply that the computer was preparing.
 - Turning the board changes only which way round it is. The position, whose turn it is, the cursor, the
   piece in your hand and the computer's thinking so far stay as they were, so turning it twice changes
   nothing. That your moves and the computer's replies are then the same either way round is only tested.
-- A game only comes to the table if it passed its trial in this run, is a ready game that was read
-  from the library (see "What's taken on trust"), or is on your list of favorites, which aren't tried
-  again. Every game that a run makes ready has passed its trial, whether or not it then waits in the
-  library. The program's trial is at least as large as the one above. For a game that passed:
-  - Neither side can force a win in the first 8 moves. This is proved of the game as the program
-    enforces it, and not just of its report.
-  - Its report has all 160 quick games, 32 deeper ones and 32 at Strong. Neither side won more than 3
-    quick games for every 2 of the other's, and at most a fifth were drawn. In each of the other two
-    rounds, neither won more than 2 for every 1, and at most a quarter were drawn. All three rounds
-    met the limits above on length, captures and the goal.
-  - Its report has thinking beat random moves in 80% or more of 32 games, and the best copycat lose
-    4 or more in a round of at most 16.
-  - Its trial games were played by its own rules, and your match is played by the rules that the
-    report is about. Who plays the trial games, how long they really think, and adding up each
-    round's results are only tested.
-- Inventing starts with a list of every game that was seen, saved or ready when the library was last
-  read, and every game that's still waiting to be written. The game that it finds differs from each of
-  those in its turn, capture or goal, or else in its squares or starting pieces, however the board is
-  turned or flipped. Where the turn or the goal names a direction, the boards differ as they lie.
-- However long a game has waited, when it's offered it differs in that sense from every game that was
-  seen or saved when the library was last read. It's added to the seen games, and the library refuses
-  it just if it has already seen it. That the file is read correctly, and that the next game is taken
-  after such a refusal, are only tested.
-- A change leaves the library with at most three ready games. They differ from each other and from
-  every seen or saved game, and each was either there before or made ready by this run.
-- A ready game only comes to the table once the change that notes it as seen has succeeded, unless
-  this run invented it and still holds it in memory. That change takes it out of the ready games.
-  That copies take turns at the file, and that a game isn't both in the file and offered from memory,
-  are only tested.
-- A slice of inventing ahead changes nothing of your match, the piece in your hand, a message or a
-  dialog. That the screen then looks the same, apart from the count, is only tested.
-- A change to the library loses no seen game, and no favorite but the one that it deletes, which
-  stays seen. A save adds the game that's on the table, and only one function writes to the disk.
-  That it writes the changed library, and that the favorite you selected is the one that's deleted,
-  are only tested.
-- A slice of inventing changes the library at most once, and waits at most 100 ms for another copy.
+- Inventing ahead never changes your match, the piece in your hand, a message or a dialog.
 
-The proofs are about calls that return. They don't rule out a panic, or show that a game is ever
-found, and they stop short of what's drawn on the screen.
+**Fair games**
+- Every game that you play is a favorite, a ready game from the library (see "What's taken on trust"),
+  or one that passed its trial in this run. Favorites aren't tried again.
+- A run only makes a game ready if it passed a trial at least as large as the one under "The games":
+  - Neither side can force a win in the first 8 moves. That's proved of the game itself, as the
+    program enforces it.
+  - Its results have all 160 quick games, 32 deeper ones and 32 at Strong. Neither side won more than
+    3 quick games for every 2 of the other's, or more than 2 for every 1 in another round. Each round
+    is within the limits on draws, length, captures and the goal.
+  - In its results, thinking beat random moves in 80% or more of 32 games, and the best copycat lost
+    4 or more of at most 16.
+  - Its trial games and your match are played by the same rules. Who plays the trial games, how long
+    they really think, and adding up each round's results are only tested.
+
+**New games**
+- Two games differ if their turn, capture or goal does, or else their squares or starting pieces,
+  however the board is turned or flipped. Where the turn or the goal names a direction, the boards are
+  compared as they lie.
+- A game that's invented differs from every game that was seen, saved or ready when the search began.
+- A game that's offered as new differs from every seen or saved game, however long it has waited.
+- The library has at most three ready games, which differ from each other and from every seen or
+  saved game.
+- A new game counts as seen before you play it. One from the library is only offered once it has been
+  noted there as seen, and is no longer ready. That no game is offered twice, through crashes or with
+  several copies running, is only tested.
+
+**Saving**
+- A save adds the game that's on the table.
+- When the program works out a change to the library, it drops no seen game, and no favorite but one
+  that's deleted, which stays seen. That it's the one you selected is only tested.
+- Inventing waits for another copy's save for at most a tenth of a second at a time.
 
 ## What's taken on trust
 A ready game that's read back from the library isn't tried again. It's proved that it's only offered
-if its recorded results meet all that's listed above for a report, and say that no win can be forced
-in the first 8 moves. It's taken on trust that those results are true and that game's own: that the
-trial games were played, by those rules, and that there really is no such forced win.
+if its recorded results are as good as those under "Fair games", and say that no win can be forced in
+the first 8 moves. It's taken on trust that those results are true and that game's own: that the trial
+games were played, by those rules, and that there really is no such forced win.
 
-It's proved that decoding a library gives exactly the one that was encoded. So what's trusted is that
-only this program wrote the file, and that the disk kept it.
+It's proved that the file's format gives back exactly the games that were put into it. It's trusted
+that only this program wrote the file, and that the disk kept it.
 
 ## What's checked as it runs
 - Every move is legal, whether it's yours, the computer's or part of a playout.
@@ -124,6 +124,7 @@ only this program wrote the file, and that the disk kept it.
 - On a turned board, every square keeps its name and its marks at each size, and the cursor's keys
   follow the screen. It stays turned through moves, take-backs, dialogs, resizing and the inventing
   screen, and every match begins unturned.
+- A game that becomes ready changes nothing on the screen but the count.
 - Inventing goes on until three games are ready, pauses for the computer's move, and keeps its place
   through Esc, a rematch or a favorite. Sound ready games are kept and offered oldest first, their
   kinds of thinking differ, and a seed gives the same games however long you play.

@@ -163,6 +163,15 @@ pub const isolation = Rules {
   turn: :place_then_move(2, rules.Movement { gait: :queen, crumbles: true }),
 }
 
+// Gold wins on its seventh move by growing one chain from the center, though trials look even.
+pub const open_links = Rules {
+  board: Board { width: 7, height: 7 },
+  turn: :place(:anywhere),
+  goal: :connect,
+  stuck: :skips,
+  count: :largest_group,
+}
+
 // Six games of six kinds of thinking, none of them a race, each with results of its own.
 pub const assorted: List<report.Game> = List.filled_by(6, index => {
   goals: List<rules.Goal?> = [:capture(4), :avoid_line(4), :connect, :line(4), :gather, none]

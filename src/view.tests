@@ -709,3 +709,19 @@ test "v is in the row of keys, which still takes one line of an 80 by 24 screen"
   expect rig.screen().lines()[23].trim_end()
     == "n new game  r rematch  v rotate  d level  t trial  s save  f favorites  q quit"
 }
+
+test "a ready game that's a sure win is dropped, whatever its results say" {
+  stock([game_of(samples.open_links), assorted[0]])
+  expect Rig.new().on_table() == assorted[0]
+  expect on_disk() == Library { seen: [assorted[0].rules] }
+}
+
+test "a favorite that's a sure win still opens, plays and is saved under a second name" {
+  kept = Favorite { name: "Span", game: game_of(samples.open_links) }
+  put_on_disk(Library { favorites: [kept], ready: as_ready([kept.game]) })
+  expect results_of_favorite(0).contains("Gold won 80, Blue won 72, 8 drawn")
+
+  var rig = Rig.new()
+  expect rig.press("f\rsSecond\r").contains("Saved as Second.")
+  expect on_disk().favorites == [kept, Favorite { ..kept, name: "Second" }]
+}

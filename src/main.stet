@@ -42,6 +42,9 @@ claim before App.offer(state, game) {
     and (trial.passed_whole_trial(game, state.effort()) or state.has_read_back(game))
 }
 
+// Whatever its results say, and wherever it came from.
+claim before App.offer(_, game) { not game.rules.is_easy_to_link() }
+
 claim before Shelf.add(shelf, find) { trial.passed_whole_trial(find.game, shelf.effort) }
 
 claim never uses App.sit_down except [App.offer, favorites_view.show_list]

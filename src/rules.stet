@@ -89,6 +89,14 @@ pub fn suits(capture: Capture, turn: Turn) -> Bool {
   }
 }
 
+// Whether a piece may be added anywhere, nothing is captured and the goal is to link edges. Gold
+// can usually force a win then, by growing one chain, but too slowly for trial play to show it.
+pub fn Rules.is_easy_to_link(self) -> Bool {
+  @turn is :place(:anywhere) | :place_or_move(:anywhere, _) | :place_then_move(_, _)
+    and @capture is :peaceful
+    and @goal == :connect
+}
+
 // Whether a player would call these the same game, even if they end a little differently.
 pub fn Rules.is_same_game(self, other: Rules) -> Bool {
   claim result == not can_tell_apart(self, other)

@@ -2,6 +2,7 @@ import ./board { Board }
 import ./contest
 import ./rules { Movement }
 import ./samples { brief, game_of, three_in_a_row }
+import ./wording
 
 fn finish(take trial: Trial) -> Verdict {
   loop {
@@ -193,6 +194,21 @@ test "recorded results are accepted right up to the limits" {
   found.skill.thinker_wins = 26
   found.safe_moves = each(8, 9)
   expect Effort {}.accepts(samples.race, found)
+}
+
+// Goes by the sentences that the player reads, and not by the ingredients.
+fn reads_as_easy_to_link(game: Rules) -> Bool {
+  text = wording.describe(game).map(part => part.text).join(" ")
+  has_captures = text.contains("captured and removed") or text.contains("turns your color")
+  text.contains("add a piece on any empty square") and text.contains("links") and not has_captures
+}
+
+test "good results are refused just for a game that's easy to link" (seed: u64) {
+  var rng = random.new(seed)
+  for _ in 0..200 {
+    game = samples.any_rules(edit rng)
+    expect Effort {}.accepts(game, game_of(game).report) == not reads_as_easy_to_link(game)
+  }
 }
 
 test "recorded results are refused if any part of them falls short" {

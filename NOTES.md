@@ -21,12 +21,16 @@ None.
 10. Turning the board never changes the match: not the position, whose turn it is, the moves that I
     may make, or the computer's reply.
 11. Pressing v twice leaves the board, the cursor and the piece in my hand exactly as they were.
+12. No new game combines adding anywhere, no captures and linking edges, and no favorite is lost or
+    changed by that.
 
 ## Other rules that a player would notice
 - The player's side is drawn by lot for a new game or a favorite. Gold always moves first.
 - A turn that's skipped for having no move isn't a move, and doesn't count toward a move limit.
 - If one move meets the goal and reaches the move limit, the goal decides.
 - A quick forced win is one within the first 8 moves, 4 for each side.
+- Adding anywhere includes a turn that may move a piece instead, or that only adds for the first few
+  moves. The inventing screen counts a candidate that breaks rule 12 as "edges too easy to link".
 - The round at Strong comes last, and is only judged once all of its 32 games have ended. A game
   that's just over its limits may pass by luck.
 - A draw isn't a loss for a copycat.
@@ -43,8 +47,8 @@ None.
   behind any dialog.
 - With the same seed and equal libraries, two runs offer the same games in the same order. A game's
   name and the player's side are drawn when it's offered, so a rematch can change those.
-- A ready game that's no longer new, or whose results fall short, isn't counted, and leaves the file
-  with the next change. So does any after the third.
+- A ready game that's no longer new, that breaks rule 12 or whose results fall short isn't counted, and
+  leaves the file with the next change. So does any after the third.
 - A game counts as seen once it's offered. If that can't be written down, there's a warning, and it's
   written with the next change that the disk takes. If the run ends first, it's forgotten.
 - A ready game is noted as seen just before it's shown. A crash or a disk failure in that instant can

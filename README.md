@@ -39,6 +39,8 @@ A game combines a board of 4 to 7 squares a side, a way to add or move pieces, a
 goal and an ending. It calls for one of eight kinds of thinking: pattern-making, restraint,
 connection, racing, hunting, gathering, territory or blockade. A candidate is rejected if:
 
+- it combines adding a piece on any empty square, no captures and linking your edges, whatever its
+  board or ending, since Gold can usually win that by growing one chain;
 - in 160 quick games (150 playouts a move), one side takes over 60% of the wins, or over 20% are
   drawn;
 - in 32 deeper games (1,200 playouts or more), one side takes over 66% of the wins, or over 25% are
@@ -51,8 +53,9 @@ connection, racing, hunting, gathering, territory or blockade. A candidate is re
   half of them.
 
 A trial is a sample, so an uneven game can pass by luck, and Master may find an advantage that Strong
-didn't. Favorites that were saved before there was a round at Strong aren't tried again, and their
-results say that none was played.
+didn't. A game that passes may still have a forced win that takes over 8 moves. Favorites stay and
+play as they did, even if they'd be rejected now. Those that were saved before there was a round at
+Strong say in their results that none was played.
 
 ## What's proved
 The proofs don't rule out a panic, or show that a game is ever found. They stop short of the keys, the
@@ -72,6 +75,8 @@ tested.**
 **Fair games**
 - Every game that you play is a favorite, a ready game from the library (see "What's taken on trust"),
   or one that passed its trial in this run. Favorites aren't tried again.
+- No game that's offered as new combines adding anywhere, no captures and linking edges, even if it
+  was ready in the library. That this picks out just the games whose rules say so is only tested.
 - A run only makes a game ready if it passed a trial at least as large as the one under "The games":
   - Neither side can force a win in the first 8 moves. That's proved of the game itself, as the
     program enforces it.

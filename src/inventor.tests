@@ -17,6 +17,13 @@ test "a game is offered with the results of a whole trial" {
   expect game.report.mirroring.games > 0 and game.report.safe_moves == brief.horizon
 }
 
+test "games of connection still come" {
+  set_time_limit(120s)
+  var inventor = Inventor { ..Inventor.new([], samples.hasty, 1), theme: :connection }
+  while inventor.advance() is none {}
+  expect inventor.found?.rules.goal == :connect
+}
+
 test "a candidate that was seen isn't tried, even if it would end differently" {
   var first = Inventor.new([], brief, 1)
   var second = copy first

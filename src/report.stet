@@ -6,6 +6,7 @@ pub table Flaw | text: Str {
   lopsided     | "one side wins too often"
   drawish      | "too many draws"
   forced_win   | "a quick forced win"
+  easy_to_link | "edges too easy to link"
   copyable     | "mirroring does too well"
   too_short    | "over too soon"
   idle_rule    | "a rule hardly matters"

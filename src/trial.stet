@@ -143,16 +143,18 @@ pub spec fn has_passed(stage: Stage, game: Rules, found: Report, effort: Effort)
 }
 
 pub spec fn passed_whole_trial(game: Game, effort: Effort) -> Bool {
-  every stage: Stage { has_passed(stage, game.rules, game.report, effort) }
+  not game.rules.is_easy_to_link()
+    and every stage: Stage { has_passed(stage, game.rules, game.report, effort) }
 }
 
 // All of a passed trial that a report can show. That there's no forced win is only its word.
 pub spec fn passed_on_paper(game: Rules, found: Report, effort: Effort) -> Bool {
-  found.safe_moves >= effort.horizon
+  not game.is_easy_to_link()
+    and found.safe_moves >= effort.horizon
     and every stage: Stage { stage is :hunt or has_passed(stage, game, found, effort) }
 }
 
-// Whether recorded results are those of a whole trial at this effort, and within its limits.
+// Whether a whole trial at this effort could have passed this game with these recorded results.
 pub fn Effort.accepts(self, game: Rules, found: Report) -> Bool {
   claim if result { passed_on_paper(game, found, self) }
 
@@ -167,6 +169,7 @@ pub fn Effort.accepts(self, game: Rules, found: Report) -> Bool {
     and found.safe_moves >= @horizon
 
   is_whole
+    and not game.is_easy_to_link()
     and found.quick.flaw(game, report.quick_limits, 0) is none
     and found.deep.flaw(game, report.deep_limits, 0) is none
     and strong.flaw(game, report.deep_limits, 0) is none
@@ -221,6 +224,7 @@ pub fn Trial.advance(edit self) -> Verdict? {
     game.rules == @rules and game.report == @report and passed_whole_trial(game, @effort)
   }
 
+  if @rules.is_easy_to_link() { return :rejected(:easy_to_link) }
   if @stage is :hunt { return :rejected(try @advance_hunt()) }
 
   if not @advance_tables() { return none }

@@ -203,6 +203,19 @@ fn reads_as_easy_to_link(game: Rules) -> Bool {
   text.contains("add a piece on any empty square") and text.contains("links") and not has_captures
 }
 
+test "a game that's easy to link is rejected unplayed, but with a capture it's tried" {
+  game = each(
+    samples.open_links,
+    Rules { ..samples.open_links, board: Board { width: 6, height: 6, shape: :no_middle } },
+    Rules { ..samples.open_links, stuck: :loses, count: :nothing, tie: :blue_wins },
+  )
+
+  var peaceful = Trial.new(game, brief, 1)
+  var flipping = Trial.new(Rules { ..game, capture: :flipping }, brief, 1)
+  expect peaceful.advance() == :rejected(:easy_to_link) and peaceful.tables.is_empty()
+  expect flipping.advance() is none and not flipping.tables.is_empty()
+}
+
 test "good results are refused just for a game that's easy to link" (seed: u64) {
   var rng = random.new(seed)
   for _ in 0..200 {

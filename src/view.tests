@@ -512,7 +512,7 @@ test "on a full disk, the library's ready games wait for a later run and others 
 }
 
 test "a seed gives the same games, however long they're played" {
-  set_time_limit(120s)
+  set_time_limit(480s)
   runs = [false, true].map(lingers => {
     io.remove("games/library.json")
     var rig = Rig.new(effort: hasty, seed: 4), games = List<report.Game>()

@@ -725,3 +725,40 @@ test "a favorite that's a sure win still opens, plays and is saved under a secon
   expect rig.press("f\rsSecond\r").contains("Saved as Second.")
   expect on_disk().favorites == [kept, Favorite { ..kept, name: "Second" }]
 }
+
+// The player is Gold, with the favorites "a" and "b" saved.
+fn playing_with_favorites(game: Rules) -> Rig {
+  _ = with_favorites()
+  playing(game)
+}
+
+test "choosing a favorite in mid-match asks first" {
+  refusal = each("\x1b", "n")
+  var rig = playing_with_favorites(samples.open_links)
+  _ = rig.press(" ")
+  rig.wait_for("Blue played")
+  before = rig.press("vk")
+  course = copy rig.bout().course
+  expect rig.press("f\r").contains("Abandon this match?")
+  expect rig.press(refusal) == before and rig.bout().course == course
+
+  expect rig.press("f\x1b[B\r").contains("Abandon this match?")
+  started = rig.press("y")
+  expect rig.on_table() == game_of(three_in_a_row) and rig.state.dialog is none
+  expect started.starts_with("b · ") and labels(started) == "4321 abcd"
+}
+
+test "a favorite starts without asking when there's no match to lose" {
+  var rig = playing_with_favorites(Rules { ..samples.open_links, move_limit: 2 })
+  match each(0..4) {
+    0 => {}
+    1 => expect rig.press(" u").contains("Moves played: 0")
+    2 => {
+      _ = rig.press(" ")
+      rig.wait_for("That was move 2")
+    }
+    else => expect rig.press(" ny").contains("Inventing")
+  }
+
+  expect rig.press("f\r").starts_with("a · ") and rig.state.dialog is none
+}

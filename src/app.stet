@@ -222,6 +222,9 @@ pub fn App.is_mid_match(self) -> Bool {
   not @wants_game and not bout.now().is_over() and bout.now().army(bout.player).moves_made > 0
 }
 
+// Whether there's no match to lose, or else the player is being asked about abandoning it.
+pub spec fn App.may_abandon(self) -> Bool { not @is_mid_match() or @dialog is some(:confirm(_)) }
+
 // Starts the same game again, with the sides swapped.
 pub fn App.rematch(edit self) {
   claim @sitting?.bout.game == old @sitting?.bout.game

@@ -50,6 +50,11 @@ claim before Shelf.add(shelf, find) { trial.passed_whole_trial(find.game, shelf.
 claim never uses App.sit_down except [App.offer, favorites_view.show_list]
 claim never uses contest.Contest.new except [App.sit_down, App.rematch]
 
+// A match that the player has moved in, and that isn't over, is only given up after the question.
+claim before App.sit_down(state, _, _) { state.may_abandon() }
+claim before App.rematch(state) { state.may_abandon() }
+claim before App.ask_for_game(state) { state.may_abandon() }
+
 // Nothing else writes to the disk, so saved games have one way to change.
 claim never uses files except [files.read, Shelf.change]
 

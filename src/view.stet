@@ -88,12 +88,13 @@ fn ask_to_leave(edit state: App, departure: Departure) {
 }
 
 fn leave(edit state: App, departure: Departure) {
-  state.close_dialog()
   match departure {
     :new_game => state.ask_for_game()
     :rematch => state.rematch()
     :quit => ui.quit()
   }
+
+  state.close_dialog()
 }
 
 fn show_confirmation(edit state: App, departure: Departure) {

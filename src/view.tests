@@ -762,3 +762,29 @@ test "a favorite starts without asking when there's no match to lose" {
 
   expect rig.press("f\r").starts_with("a · ") and rig.state.dialog is none
 }
+
+// Every key that the program has, but Ctrl-C and the take-backs.
+const keys_but_undo: List<Str> = [
+  " ", "\r", "\t", "\x1b", "\x1b[B", "\x1b[6~", "d", "f", "n", "q", "r", "s", "t", "v", "x", "y",
+]
+
+// Tries every run of this many keys, and stops at a yes to the question.
+fn expect_match_kept(before: Rig, is_asked: Bool, keys_left: Size) {
+  for key in keys_but_undo {
+    if is_asked and key == "y" { continue }
+    var rig = copy before
+    screen = rig.press(key)
+    expect rig.bout().course == before.bout().course
+    expect not rig.state.wants_game and not rig.session.has_quit()
+    if keys_left > 1 {
+      expect_match_kept(rig, screen.contains("Abandon this match?"), keys_left - 1)
+    }
+  }
+}
+
+test "no three keys abandon a match, unless the screen has asked and the last is y" {
+  set_time_limit(120s)
+  var rig = playing_with_favorites(race)
+  expect rig.press("\t \t ").contains("Gold played")
+  expect_match_kept(rig, false, 3)
+}

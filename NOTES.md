@@ -23,6 +23,8 @@ None.
 11. Pressing v twice leaves the board, the cursor and the piece in my hand exactly as they were.
 12. No new game combines adding anywhere, no captures and linking edges, and no favorite is lost or
     changed by that.
+13. Apart from Ctrl-C, no key abandons a match that I've moved in, and that isn't over, without asking
+    first.
 
 ## Other rules that a player would notice
 - The player's side is drawn by lot for a new game or a favorite. Gold always moves first.
@@ -76,8 +78,9 @@ None.
 - A board stays turned until v is pressed again, even while its match waits behind the inventing screen.
   Every match begins unturned, and nothing about it is saved. In a dialog or on the inventing screen, v
   turns nothing.
-- Once the player has moved, n, r and q ask before abandoning the match. Ctrl-C and choosing a
-  favorite don't.
+- n, r, q and choosing a favorite ask only in mid-match: not before the player's first move, with all
+  of them taken back, once the match is over or from the inventing screen. The question takes the place
+  of the list of favorites, so Esc or n goes back to the match. The computer plays on behind it.
 - A favorite holds a game's rules and trial results, and not a match in progress.
 - A favorite that was saved before trials had a round at Strong isn't tried again. Its results keep
   their numbers, and say that no such round was played.

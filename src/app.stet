@@ -18,8 +18,8 @@ const longest_wait = 1s
 
 pub data Sitting { name: Text, bout: Contest }
 
-// What's asked before a match is abandoned.
-pub type Departure = new_game | rematch | quit
+// What's asked before a match is abandoned. A favorite is known by its place in the list.
+pub type Departure = new_game | rematch | favorite(Size) | quit
 
 pub data Naming { typed: Text = "", problem: Text = "" }
 pub data Browsing { selected: Size = 0, is_deleting: Bool = false, problem: Text = "" }

@@ -29,10 +29,10 @@ pub fn show_naming(edit state: App, take naming: Naming) {
   })
 }
 
-pub fn show_list(edit state: App, take browsing: Browsing) {
-  claim before App.sit_down(seated, _, game) { seated.favorites().any(saved => saved.game == game) }
-
+// Returns a favorite's place in the list when the player asks to play it.
+pub fn show_list(edit state: App, take browsing: Browsing) -> Size? {
   favorites = copy state.favorites()
+  var to_play: Size? = none
   ui.dialog("favorites", "Favorites", width: :percent(100), height: :percent(100), () => {
     ui.row(height: :fill, gap: 2, () => {
       if favorites.is_empty() {
@@ -64,14 +64,13 @@ pub fn show_list(edit state: App, take browsing: Browsing) {
       key_row([("↑↓", "choose"), ("Enter", "play"), ("x", "delete"), ("Esc", "close")])
       if ui.is_pressed(:char('x')) { browsing.is_deleting = chosen is not none }
       if ui.is_pressed(:escape) or ui.is_pressed(:char('f')) { return state.close_dialog() }
-      if ui.is_pressed(:enter) and chosen is some(favorite) {
-        state.sit_down(favorite.name, favorite.game)
-        return state.close_dialog()
-      }
+      if ui.is_pressed(:enter) and chosen is not none { to_play = browsing.selected }
     }
 
     state.dialog = :favorites(browsing)
   })
+
+  to_play
 }
 
 // Each favorite's rules open at their start, and get the paging keys before the list does.

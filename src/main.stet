@@ -9,7 +9,6 @@ import terminal
 import extra/term_ui as ui
 import ./app { App }
 import ./contest
-import ./favorites_view
 import ./shelf { Shelf }
 import ./trial
 import ./view
@@ -47,7 +46,7 @@ claim before App.offer(_, game) { not game.rules.is_easy_to_link() }
 
 claim before Shelf.add(shelf, find) { trial.passed_whole_trial(find.game, shelf.effort) }
 
-claim never uses App.sit_down except [App.offer, favorites_view.show_list]
+claim never uses App.sit_down except [App.offer, view.leave]
 claim never uses contest.Contest.new except [App.sit_down, App.rematch]
 
 // A match that the player has moved in, and that isn't over, is only given up after the question.

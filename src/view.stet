@@ -27,7 +27,9 @@ pub fn show(edit state: App) {
     some(:trial_results) => show_trial_results(edit state)
     some(:confirm(departure)) => show_confirmation(edit state, departure)
     some(:naming(naming)) => favorites_view.show_naming(edit state, naming)
-    some(:favorites(browsing)) => favorites_view.show_list(edit state, browsing)
+    some(:favorites(browsing)) => if favorites_view.show_list(edit state, browsing) is some(at) {
+      ask_to_leave(edit state, :favorite(at))
+    }
     none => {}
   }
 
@@ -91,6 +93,10 @@ fn leave(edit state: App, departure: Departure) {
   match departure {
     :new_game => state.ask_for_game()
     :rematch => state.rematch()
+    :favorite(at) => {
+      chosen = state.favorites()[at]
+      state.sit_down(chosen.name, chosen.game)
+    }
     :quit => ui.quit()
   }
 

@@ -788,3 +788,25 @@ test "no three keys abandon a match, unless the screen has asked and the last is
   expect rig.press("\t \t ").contains("Gold played")
   expect_match_kept(rig, false, 3)
 }
+
+const page_down = "\x1b[6~"
+
+// What's beside the board's top edge, without the scroll bar.
+fn first_line_of_rules(screen: Str) -> Text {
+  beside = screen.lines()[1].cut_text("┐").1 else panic("no board is shown")
+  "{beside.replace("┃", "").trim()}"
+}
+
+test "the rules stay scrolled within a match, and every match opens them at their start" {
+  next_match = each("n", "r", "f\r")
+  var rig = playing(race, (60, 18))
+  stock(assorted[..1])
+  scrolled = first_line_of_rules(rig.press("s\r{page_down}{page_down}"))
+  expect not scrolled.contains("Play:")
+  for keys in ["v", "v", "t\x1b", "f\x1b", "\t \t ", "u"] {
+    expect not first_line_of_rules(rig.press(keys)).contains("Play:")
+  }
+
+  expect first_line_of_rules(rig.screen()) == scrolled
+  expect first_line_of_rules(rig.press(next_match)).starts_with("Play: Gold starts.")
+}

@@ -810,3 +810,39 @@ test "the rules stay scrolled within a match, and every match opens them at thei
   expect first_line_of_rules(rig.screen()) == scrolled
   expect first_line_of_rules(rig.press(next_match)).starts_with("Play: Gold starts.")
 }
+
+type Reading =
+  | page_down
+  | page_up
+  | open_dialog
+  | move_and_undo
+  | call_off_game
+  | rematch
+  | favorite
+
+test "only paging moves the rules, until a match opens them afresh" (
+  steps: List<Reading>,
+  seed: u64,
+) {
+  set_time_limit(120s)
+  var rng = random.new(seed)
+  var rig = playing(recipes.propose(recipes.pick(edit rng, Theme.all), edit rng), (60, 18))
+  start = first_line_of_rules(rig.press("s\r"))
+  var expected = start
+  expect start.starts_with("Play: Gold starts.")
+  for step in [Reading.page_down] + steps.first_items(12) {
+    shown = first_line_of_rules(rig.press(match step {
+      :page_down => page_down
+      :page_up => "\x1b[5~"
+      :open_dialog => "{recipes.pick(edit rng, ["t", "f", "s"])}{page_down}\x1b"
+      :move_and_undo => "\t \t uv\x1bv"
+      :call_off_game => "n{page_down}\x1b"
+      :rematch => "r"
+      :favorite => "f\r"
+    }))
+
+    if step is :page_down | :page_up { expected = shown }
+    if step is :rematch | :favorite { expected = start }
+    expect shown == expected
+  }
+}

@@ -78,6 +78,8 @@ None.
 - A board stays turned until v is pressed again, even while its match waits behind the inventing screen.
   Every match begins unturned, and nothing about it is saved. In a dialog or on the inventing screen, v
   turns nothing.
+- Every match opens with its rules at their start, be it a new game, a rematch or a favorite. They then
+  stay where they're scrolled, even while the match waits behind the inventing screen.
 - n, r, q and choosing a favorite ask only in mid-match: not before the player's first move, with all
   of them taken back, once the match is over or from the inventing screen. The question takes the place
   of the list of favorites, so Esc or n goes back to the match. The computer plays on behind it.

@@ -22,7 +22,13 @@ pub data Sitting { name: Text, bout: Contest }
 pub type Departure = new_game | rematch | favorite(Size) | quit
 
 pub data Naming { typed: Text = "", problem: Text = "" }
-pub data Browsing { selected: Size = 0, is_deleting: Bool = false, problem: Text = "" }
+
+pub data Browsing {
+  selected: Size = 0,
+  rules_top: Size = 0,
+  is_deleting: Bool = false,
+  problem: Text = "",
+}
 
 pub type Dialog = trial_results | confirm(Departure) | naming(Naming) | favorites(Browsing)
 

@@ -37,6 +37,7 @@ pub type Contest {
   pub readonly cursor: Square,
   pub readonly picked: Square? = none,
   pub readonly is_turned: Bool = false,  // the player sees the board from Blue's side
+  pub rules_top: Size = 0,               // how many rows the player has scrolled the rules
   computer: Computer = :waiting,
   rng: Rng,
 }

@@ -3,7 +3,6 @@ import extra/term_ui as ui
 import extra/tui { Style }
 import ./app { App, Browsing, Naming }
 import ./game_view { key_row }
-import ./library { Favorite }
 
 const problem_style = Style { color: :red }
 
@@ -46,11 +45,17 @@ pub fn show_list(edit state: App, take browsing: Browsing) -> Size? {
         width: :fixed(22),
         i => ui.label(favorites[i].name),
       )
-      show_rules_of(favorites[browsing.selected])
+
+      // The rules get the paging keys before the list does.
+      game = favorites[browsing.selected].game
+      game_view.show_rules(game.rules, edit browsing.rules_top, takes_paging: true)
     })
 
     if not browsing.problem.is_empty() { ui.text(browsing.problem, style: problem_style) }
-    if ui.has_changed("selection", "{browsing.selected}") { browsing.is_deleting = false }
+    if ui.has_changed("selection", "{browsing.selected}") {
+      (browsing.rules_top, browsing.is_deleting) = (0, false)
+    }
+
     chosen = favorites.get(browsing.selected)
     if browsing.is_deleting and chosen is some(favorite) {
       ui.text("Delete {favorite.name} for good? y yes, Esc no", style: problem_style)
@@ -71,9 +76,4 @@ pub fn show_list(edit state: App, take browsing: Browsing) -> Size? {
   })
 
   to_play
-}
-
-// Each favorite's rules open at their start, and get the paging keys before the list does.
-fn show_rules_of(favorite: Favorite) {
-  ui.component(favorite.name, () => game_view.show_rules(favorite.game.rules, takes_paging: true))
 }

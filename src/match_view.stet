@@ -21,7 +21,7 @@ const cursor_keys: List<(Key, Char, Direction)> = [
   (:right, 'l', :right),
 ]
 
-pub fn show(current: Sitting, level: Level, ready_count: Size, notice: Str) {
+pub fn show(edit current: Sitting, level: Level, ready_count: Size, notice: Str) {
   bout = current.bout
   ui.row(gap: 2, () => {
     ui.styled_text(
@@ -40,11 +40,19 @@ pub fn show(current: Sitting, level: Level, ready_count: Size, notice: Str) {
     ui.label("Level: {level.title}")
   })
 
-  game_view.show(bout.now(), marks(bout), bout.is_turned, standing_rows(bout) + 1, () => {
-    for side in Side.all { ui.styled_text(standing(bout, bout.now(), side)) }
-    limit = if bout.now().rules.move_limit is some(most) { " of {most}" } else { "" }
-    ui.label("  Moves played: {bout.now().moves_played()}{limit}", style: muted)
-  })
+  var rules_top = bout.rules_top
+  game_view.show(
+    bout.now(),
+    marks(bout),
+    bout.is_turned,
+    edit rules_top,
+    standing_rows(bout) + 1,
+    () => {
+      for side in Side.all { ui.styled_text(standing(bout, bout.now(), side)) }
+      limit = if bout.now().rules.move_limit is some(most) { " of {most}" } else { "" }
+      ui.label("  Moves played: {bout.now().moves_played()}{limit}", style: muted)
+    },
+  )
 
   ui.styled_text([
     Run { text: "{commentary.last_event(bout)} " },
@@ -63,6 +71,8 @@ pub fn show(current: Sitting, level: Level, ready_count: Size, notice: Str) {
     ("Esc", "put down"),
     ("u", "take back"),
   ])
+
+  current.bout.rules_top = rules_top
 }
 
 fn marks(bout: Contest) -> Marks {

@@ -52,7 +52,7 @@ fn show_inventing(edit state: App) {
 fn show_match(edit state: App) {
   ready_count = state.ready_count()
   edit current = state.sitting else panic("there's a match unless one is being invented")
-  match_view.show(current, state.level, ready_count, state.notice)
+  match_view.show(edit current, state.level, ready_count, state.notice)
   key_row([
     ("n", "new game"),
     ("r", "rematch"),

@@ -4,6 +4,7 @@ import system { FakeDisk }
 import ./board
 import ./commentary
 import ./contest { Contest }
+import ./grid
 import ./library { Favorite, Library }
 import ./recipes { Theme }
 import ./report
@@ -845,4 +846,33 @@ test "only paging moves the rules, until a match opens them afresh" (
     if step is :rematch | :favorite { expected = start }
     expect shown == expected
   }
+}
+
+// The line that tells of the last move.
+fn Rig.event_line(edit self) -> Text { "{@screen().lines()[20].trim()}" }
+
+test "the message that it's the computer's turn goes when it moves, even if that ends the match" {
+  var rig = playing(Rules { ..samples.open_links, move_limit: each(2, 40) })
+  _ = rig.press("  ")
+  while rig.bout().is_computers_turn() {
+    expect rig.event_line() == "Gold played d4. It's the computer's turn."
+    rig.pass_time()
+  }
+
+  reply = rig.bout().now().last_move else panic("it has moved")
+  expect rig.event_line() == "Blue played {grid.name(reply.to)}."
+}
+
+test "a new game's message outlasts the computer's first move" {
+  var as_blue = 0
+  for seed in 0..6 {
+    stock(assorted[..1])
+    var rig = Rig.new(seed: u64(seed))
+    if rig.bout().player is :gold { continue }
+    rig.wait_for("Gold played")
+    expect rig.event_line().contains("This game is new")
+    as_blue += 1
+  }
+
+  expect as_blue > 0
 }

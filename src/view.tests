@@ -876,3 +876,34 @@ test "a new game's message outlasts the computer's first move" {
 
   expect as_blue > 0
 }
+
+fn messages_on(screen: Str) -> List<contest.Refusal> {
+  contest.Refusal.all.filter(refusal => screen.contains(refusal.text))
+}
+
+test "the screen is right about whose turn it is, and other messages last until a key" (seed: u64) {
+  set_time_limit(120s)
+  var rng = random.new(seed)
+  var rig = playing(samples.any_rules(edit rng), (120, 30))
+  rig.state.level = :novice
+  for _ in 0..12 {
+    var screen = rig.press(recipes.pick(edit rng, [" ", "\t  ", "\t \t  ", "u", "ry ", "ryu"]))
+    var expected = messages_on(screen)
+    loop {
+      expect messages_on(screen) == expected
+      expect screen.contains("Your turn") == rig.bout().is_players_turn()
+      if not rig.bout().is_computers_turn() { break }
+
+      played = rig.bout().now().moves_played()
+      rig.session.advance(500ms)
+      screen = rig.screen()
+      if rig.bout().now().moves_played() > played {
+        expected.retain(refusal => refusal is not :not_your_turn)
+      }
+    }
+
+    for words in ["computer's turn", "computer is thinking", "computer is about to move"] {
+      expect not screen.contains(words)
+    }
+  }
+}

@@ -25,6 +25,7 @@ None.
     changed by that.
 13. Apart from Ctrl-C, no key abandons a match that I've moved in, and that isn't over, without asking
     first.
+14. The screen never says that it's the computer's turn when it isn't.
 
 ## Other rules that a player would notice
 - The player's side is drawn by lot for a new game or a favorite. Gold always moves first.
@@ -68,6 +69,8 @@ None.
 - Another copy's favorites and ready games show after this one's next n, found game, save or delete.
   While the list of favorites is open, only a delete changes it.
 - The computer tries every move once, even at Novice, and stops early if it's sure of the result.
+- A message or a warning stays until the next key. "It's the computer's turn." also goes as soon as the
+  computer has moved, even if the player is then skipped.
 - The level starts at Casual in each run. A change takes effect when the computer next starts to think.
 - On a turned board, row 1 is at the top and column a is at the right. The numbers stay on the left and
   the letters underneath, and every square keeps its name.

@@ -132,6 +132,7 @@ that only this program wrote the file, and that the disk kept it.
   follow the screen. It stays turned through moves, take-backs, dialogs, resizing and the inventing
   screen, and every match begins unturned.
 - Every match opens with its rules at their start, and they then stay where you scroll them.
+- The screen never says that it's the computer's turn when it isn't.
 - A game that becomes ready changes nothing on the screen but the count.
 - Inventing goes on until three games are ready, pauses for the computer's move, and keeps its place
   through Esc, a rematch or a favorite. Sound ready games are kept and offered oldest first, their

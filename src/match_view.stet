@@ -115,7 +115,8 @@ pub fn handle_keys(edit bout: Contest) {
   if ui.is_pressed(:char(' ')) or ui.is_pressed(:enter) { bout.choose() }
   if ui.is_pressed(:char('u')) or ui.is_pressed(:backspace) { bout.take_back() }
   if ui.is_pressed(:char('v')) { bout.turn_board() }
-  if bout.has_reply() and ui.after("reply {bout.now().moves_played()}", reply_pause) {
-    bout.play_reply()
-  }
+}
+
+pub fn is_reply_due(bout: Contest) -> Bool {
+  bout.has_reply() and ui.after("reply {bout.now().moves_played()}", reply_pause)
 }

@@ -1,6 +1,7 @@
 // Chooses the screen, runs the background work and handles the keys that aren't moves.
 import extra/term_ui as ui
 import ./app { App, Departure, Naming }
+import ./contest { Refusal }
 import ./favorites_view
 import ./game_view { key_row }
 import ./match_view
@@ -65,6 +66,13 @@ fn show_match(edit state: App) {
   ])
 
   match_view.handle_keys(edit current.bout) catch refusal { state.notice = refusal.text }
+  if match_view.is_reply_due(current.bout) {
+    current.bout.play_reply()
+
+    // Other messages are still true, and stay until the next key.
+    if state.notice == Refusal.not_your_turn.text { state.notice.clear() }
+  }
+
   if ui.is_pressed(:char('d')) { state.level = state.level.next() }
   if ui.is_pressed(:char('t')) { state.dialog = :trial_results }
   if ui.is_pressed(:char('s')) { state.dialog = :naming(Naming {}) }

@@ -907,3 +907,74 @@ test "the screen is right about whose turn it is, and other messages last until 
     }
   }
 }
+
+fn go_to(edit bout: Contest, square: grid.Square) {
+  while grid.column_of(bout.cursor) != grid.column_of(square) {
+    bout.move_cursor(
+      if grid.column_of(bout.cursor) < grid.column_of(square) { :right } else { :left }
+    )
+  }
+
+  while bout.cursor != square {
+    bout.move_cursor(if bout.cursor < square { :up } else { :down })
+  }
+}
+
+// Plays a move, and takes it back and plays it again until the computer happens on this reply.
+fn Rig.exchange(edit self, mine: Str, reply: Str) {
+  edit current = @state.sitting else panic("there's no match")
+  move = samples.move(mine)
+  for _ in 0..2000 {
+    for square in [move.from, move.to].filter_map(each => each) {
+      go_to(edit current.bout, square)
+      current.bout.choose()
+    }
+
+    current.bout.think(:novice)
+    current.bout.play_reply()
+    if current.bout.now().last_move == samples.move(reply) { return }
+    current.bout.take_back()
+  }
+
+  panic("it never replied {reply}")
+}
+
+// What's drawn across the middle of a square, without its spaces.
+fn marks_on(screen: Str, name: Str) -> Text {
+  lines = board_lines(screen)
+  column = lines[lines.size - 1].find(name[0]) else panic("there's no such column")
+  row = lines.first_where(line => line[0] == name[1]) else panic("there's no such row")
+  "{row.split_text("│").list()[column + 1]}"
+}
+
+test "a square whose piece was just captured keeps its × where a piece may be added" {
+  game = Rules { ..samples.open_links, capture: :sandwich, goal: :capture(3), move_limit: 60 }
+  var rig = playing(game, each((80, 24), (140, 45)))
+  rig.exchange("g2", "g3")
+  rig.exchange("f2", "g1")
+  (turn, toward_g2) = each(("", "l"), ("v", "h"))
+  captured = rig.press(turn)
+  expect captured.contains("Blue played g1, capturing 1.")
+  expect marks_on(captured, "g2") == "·×·" and marks_on(captured, "g4") == "·"
+
+  aimed = rig.press(toward_g2)
+  expect marks_on(aimed, "g2") == "[×]" and aimed.contains("Space plays g2")
+  expect rig.press(" ").contains("Gold played g2.")
+}
+
+test "the square that a piece has just left keeps its ~ where the player may go" {
+  var rig = playing(Rules {
+    board: board.Board { width: 5, height: 5, setup: :corners },
+    turn: :place_or_move(:touching_own, rules.Movement { gait: :rook }),
+    move_limit: 60,
+  })
+
+  rig.exchange("b2", "e1-c1")
+  rig.exchange("e5-e4", "c1-c3")
+  rig.exchange("b2-b3", "c3-c5")
+  expect marks_on(rig.screen(), "c3") == "·~·"
+  expect marks_on(rig.press(" "), "c3") == "+~+"
+  expect marks_on(rig.press("l"), "c3") == "[~]"
+  holding_a1 = rig.press("\x1bhhjj ")
+  expect rig.bout().picked == samples.square("a1") and marks_on(holding_a1, "c3") == "~"
+}

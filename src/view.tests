@@ -6,6 +6,7 @@ import ./commentary
 import ./contest { Contest }
 import ./grid
 import ./library { Favorite, Library }
+import ./position
 import ./recipes { Theme }
 import ./report
 import ./rules { Rules }
@@ -977,4 +978,45 @@ test "the square that a piece has just left keeps its ~ where the player may go"
   expect marks_on(rig.press("l"), "c3") == "[~]"
   holding_a1 = rig.press("\x1bhhjj ")
   expect rig.bout().picked == samples.square("a1") and marks_on(holding_a1, "c3") == "~"
+}
+
+// What README.md says that an empty square shows. A capture is found by comparing the positions.
+fn marks_due(bout: Contest, square: grid.Square) -> Text {
+  was = if bout.course.past.last() is some(before) and not grid.has(before.empty, square) {
+    if grid.has(before.pieces(before.mover), square) { "~" } else { "×" }
+  } else {
+    ""
+  }
+
+  may_go =
+    bout.is_players_turn() and bout.now().allows(position.Move { from: bout.picked, to: square })
+  invitation = if not may_go { "" } else if bout.picked is none { "·" } else { "+" }
+  middle = if was.is_empty() { invitation } else { was }
+  if bout.cursor == square and not bout.now().is_over() { return "[{middle}]" }
+  if was.is_empty() { middle } else { "{invitation}{was}{invitation}" }
+}
+
+test "every empty square shows what just happened there, and whether it may be played" (seed: u64) {
+  set_time_limit(120s)
+  var rng = random.new(seed)
+  var rig =
+    playing(samples.any_rules(edit rng), recipes.pick(edit rng, [(80, 18), (80, 24), (140, 45)]))
+  if rng.chance(0.5) { _ = rig.press("v") }
+  for _ in 0..30 {
+    screen = rig.screen()
+    edit current = rig.state.sitting else panic("there's a match")
+    edit bout = current.bout
+    for square in grid.list(bout.now().empty) {
+      expect marks_on(screen, grid.name(square)) == marks_due(bout, square)
+    }
+
+    if bout.now().is_over() { break }
+    if bout.is_players_turn() {
+      for _ in 0..=rng.below(8) { bout.jump_cursor() }
+      bout.choose()
+    } else {
+      bout.think(:novice)
+      bout.play_reply()
+    }
+  }
 }

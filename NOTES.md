@@ -25,7 +25,8 @@ None.
     changed by that.
 13. Apart from Ctrl-C, no key abandons a match that I've moved in, and that isn't over, without asking
     first.
-14. The screen never says that it's the computer's turn when it isn't.
+14. The screen never says that it's the computer's turn when it isn't, and always marks an empty square
+    whose piece was just captured.
 
 ## Other rules that a player would notice
 - The player's side is drawn by lot for a new game or a favorite. Gold always moves first.
@@ -74,6 +75,8 @@ None.
 - The level starts at Casual in each run. A change takes effect when the computer next starts to think.
 - On a turned board, row 1 is at the top and column a is at the right. The numbers stay on the left and
   the letters underneath, and every square keeps its name.
+- `×` and `~` tell of the last move alone, even if the same side made the one before it. The trial games
+  on the inventing screen show no `×`.
 - The cursor's keys follow the screen. Tab goes from left to right and then down it, and wraps round.
 - The rules beside a turned board give their directions as the player sees them: "the topmost empty
   square of a column", forward is "Gold down, Blue up", and the far row is "the bottom for Gold". The

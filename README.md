@@ -28,7 +28,9 @@ the candidates play, or go back to your match with Esc while the search goes on.
 | q | quit |
 
 On the board, `·` and `+` are where you may play, `×○×` is what that would capture, `(●)` was played
-last and came from `~`, `×` was just captured, `'●'` has just changed color and `░` is a hole.
+last and came from `~`, `×` was just captured, `'●'` has just changed color and `░` is a hole. A
+square keeps its `×` or `~` where you may play too: `·×·` and `·~·` where you may add a piece, `+×+`
+and `+~+` where the piece in your hand may go, and `[×]` and `[~]` under the cursor.
 
 Favorites, the games that you've seen and those that are ready are kept in novelty/library.json under
 `$XDG_DATA_HOME`, or else under `~/.local/share`. Several copies share the same three ready games.
@@ -132,7 +134,8 @@ that only this program wrote the file, and that the disk kept it.
   follow the screen. It stays turned through moves, take-backs, dialogs, resizing and the inventing
   screen, and every match begins unturned.
 - Every match opens with its rules at their start, and they then stay where you scroll them.
-- The screen never says that it's the computer's turn when it isn't.
+- The screen never says that it's the computer's turn when it isn't, and a match's board always marks
+  an empty square whose piece was just captured.
 - A game that becomes ready changes nothing on the screen but the count.
 - Inventing goes on until three games are ready, pauses for the computer's move, and keeps its place
   through Esc, a rematch or a favorite. Sound ready games are kept and offered oldest first, their

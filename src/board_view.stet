@@ -23,6 +23,7 @@ pub table Scale | width: Size | height: Size | row_pitch: Size {
 
 const margin = 2  // for the rows' numbers
 const line_style = Style { dim: true }
+const target_style = Style { color: :green, bold: true }
 
 pub fn symbol(side: Side) -> Str {
   if side is :gold { "●" } else { "○" }
@@ -128,10 +129,16 @@ fn draw_square(
 }
 
 fn empty_mark(now: Position, marks: Marks, square: Square) -> (Str, Style)? {
-  if has(marks.targets, square) {
-    return (if marks.picked is none { "·" } else { "+" }, Style { color: :green, bold: true })
-  }
+  if trace_on(now, marks, square) is some(left_behind) { return left_behind }
+  if has(marks.targets, square) { (marks.target_symbol(), target_style) } else { none }
+}
 
+fn Marks.target_symbol(self) -> Str {
+  if @picked is none { "·" } else { "+" }
+}
+
+// What the last move left on an empty square.
+fn trace_on(now: Position, marks: Marks, square: Square) -> (Str, Style)? {
   if has(marks.just_captured, square) { return ("×", Style { color: :red }) }
   if now.last_move?.from == square { return ("~", line_style) }
   none
@@ -146,8 +153,10 @@ fn brackets(now: Position, marks: Marks, square: Square) -> (Str, Str, Style)? {
 
   if marks.picked == square { return (">", "<", Style { color: :green, bold: true }) }
   if has(marks.threatened, square) { return ("×", "×", Style { color: :red, bold: true }) }
-  if is_target and not has(now.empty, square) {
-    return ("+", "+", Style { color: :green, bold: true })
+
+  // A target is marked at its sides if its middle is taken.
+  if is_target and (not has(now.empty, square) or trace_on(now, marks, square) is not none) {
+    return (marks.target_symbol(), marks.target_symbol(), target_style)
   }
 
   if now.last_move?.to == square { return ("(", ")", Style {}) }

@@ -48,7 +48,7 @@ None.
   unless the first 99 candidates all fail. Inventing goes on until a game passes. Esc goes back to the
   last game, and neither that, a rematch nor a favorite loses the search.
 - Inventing ahead pauses from the player's move until the computer's has been played. It goes on
-  behind any dialog.
+  behind any dialog, but the search waits while the favorites cover the inventing screen.
 - With the same seed and equal libraries, two runs offer the same games in the same order. A game's
   name and the player's side are drawn when it's offered, so a rematch can change those.
 - A ready game that's no longer new, that breaks rule 12 or whose results fall short isn't counted, and
@@ -94,4 +94,6 @@ None.
   their numbers, and say that no such round was played.
 - Saving with no name, or a blank one, uses the game's present name. A name that another game has is refused.
   Saving a favorite under a second name keeps both.
+- A new game may be given a name that a favorite has.
+- An older library.json that's put back is believed, even by a copy that's running.
 - If library.json can't be read, the program says why and exits with 1. It never overwrites that file.

@@ -35,6 +35,7 @@ and `+~+` where the piece in your hand may go, and `[×]` and `[~]` under the cu
 Favorites, the games that you've seen and those that are ready are kept in novelty/library.json under
 `$XDG_DATA_HOME`, or else under `~/.local/share`. Several copies share the same three ready games.
 While that file can't be written, its ready games stay there, and you get others, with a warning.
+A library.json that's a link is refused, so to keep it somewhere else, link its folder.
 
 ## The games
 A game combines a board of 4 to 7 squares a side, a way to add or move pieces, a way to capture, a

@@ -73,8 +73,9 @@ tested.**
 - Turning the board changes only which way round it is. The position, whose turn it is, the cursor, the
   piece in your hand and the computer's thinking so far stay as they were, so turning it twice changes
   nothing. That your moves and the computer's replies are then the same either way round is only tested.
-- A match that you've moved in, and that isn't over, is only left for a new game, a rematch or a
-  favorite while "Abandon this match?" is open. That it takes a y, and that q asks too, is only tested.
+- In mid-match, you only leave for a new game, a rematch or a favorite while "Abandon this match?" is
+  open. It's only tested that mid-match lasts from your first move to the end, that leaving takes a y,
+  and that q asks too.
 - Inventing ahead never changes your match, the piece in your hand, a message or a dialog.
 
 **Fair games**

@@ -5,7 +5,7 @@ import tasks
 import ./board
 import ./library { Library }
 import ./samples {
-  as_ready, assorted, brief, game_of, isolation, on_disk, put_on_disk, race, three_in_a_row,
+  as_ready, assorted, brief, game_of, isolation, on_disk, put_on_disk, race, stock, three_in_a_row,
 }
 
 with Fs, Disk, FileInfo, FileControl = FakeDisk.new()
@@ -212,8 +212,6 @@ test "the player's side is drawn by lot" {
   expect sides.size == 2
 }
 
-fn stock_three() { put_on_disk(Library { ready: as_ready(assorted[..3]) }) }
-
 fn App.on_table(self) -> Game? { @sitting?.bout.game }
 
 fn App.next_game(edit self) -> Game? {
@@ -225,7 +223,7 @@ fn App.next_game(edit self) -> Game? {
 // Two copies that each have a match, and know that three games are ready.
 fn two_copies() -> List<App> {
   var copies: List<App> = [launch(), launch()]
-  stock_three()
+  stock(assorted[..3])
   for edit state in copies {
     state.sit_down("Test Game", game_of(race))
     state.look_at_library()
@@ -292,7 +290,7 @@ fn log_first_game() {
 }
 
 test "a ready game stays in the library while another copy has stalled in a save" {
-  stock_three()
+  stock(assorted[..3])
   stalled = stalled_save()
   var state = launch()
   while state.ready_count() > 0 { state.work() }
@@ -307,7 +305,7 @@ test "a game that another copy made ready during the wait is offered before the 
   var state = launch()
   older = assorted.first_where(game => state.inventor?.theme != recipes.theme_of(game.rules))
     else panic("they're of six kinds")
-  put_on_disk(Library { ready: as_ready([older]) })
+  stock([older])
   expect state.invented() == older.rules
   expect on_disk().seen == [older.rules] and on_disk().ready.size == 1
 }

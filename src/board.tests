@@ -1,6 +1,4 @@
-fn names(squares: Squares) -> Text {
-  grid.list(squares).map(square => grid.name(square)).join(" ")
-}
+import ./samples { names }
 
 fn holes(board: Board) -> Text { names(board.outline() & ~board.ground()) }
 

@@ -1,4 +1,4 @@
-fn names(squares: Squares) -> Text { list(squares).map(square => name(square)).join(" ") }
+import ./samples { names }
 
 test "neighbors stop at the edges" {
   expect names(beside(only(0))) == "b1 a2"

@@ -1,6 +1,6 @@
 import ./grid
 import ./position { Position }
-import ./samples
+import ./samples { mark }
 import ./wording
 
 // These favorites use every ingredient between them. If the rules are reworded, update the pages,
@@ -14,18 +14,15 @@ fn page(saved: Favorite) -> Text {
   start = Position.start(game)
   var text = "{saved.name}\n"
   for row in reverse 0..game.board.height {
-    for column in 0..game.board.width { text.add(mark(start, grid.square_at(column, row))) }
+    for column in 0..game.board.width {
+      text.push_char(Char(mark(start, grid.square_at(column, row))))
+    }
+
     text.add("\n")
   }
 
   for part in wording.describe(game) { text.add("{part.topic}: {part.text}\n") }
   text
-}
-
-fn mark(now: Position, square: grid.Square) -> Str {
-  if grid.has(now.pieces(:gold), square) { return "G" }
-  if grid.has(now.pieces(:blue), square) { return "B" }
-  if grid.has(now.empty, square) { "." } else { "#" }
 }
 
 test "favorites that were saved earlier are still the same games, with the same results" {

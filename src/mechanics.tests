@@ -1,4 +1,5 @@
 import ./grid { square_at }
+import ./samples { names }
 
 // Reads rows from the top down, where x is the mover's piece, o is an enemy and . is empty.
 fn layout(picture: Str) -> Layout {
@@ -14,10 +15,6 @@ fn layout(picture: Str) -> Layout {
   }
 
   seen
-}
-
-fn names(squares: Squares) -> Text {
-  grid.list(squares).map(square => grid.name(square)).join(" ")
 }
 
 fn placed(placing: Placing) -> Text { names(layout("..../.#../xo..").placements(placing, 1)) }

@@ -1,6 +1,7 @@
 import ./board { Setup, Shape }
 import ./grid
-import ./samples { isolation }
+import ./position { Position }
+import ./samples { isolation, mark }
 import ./wording
 
 fn on_board(game: Rules, width: Int, height: Int) -> Rules {
@@ -71,15 +72,10 @@ test "boards are compared as they lie just where the turn or the goal names a di
 type Picture = List<List<u8>>
 
 fn picture(field: Board) -> Picture {
+  start = Position.start(Rules { ..isolation, board: field })
   List.filled_by(field.height, row => List.filled_by(field.width, column => {
-    mark(field, grid.square_at(column, row))
+    mark(start, grid.square_at(column, row))
   }))
-}
-
-fn mark(field: Board, square: grid.Square) -> u8 {
-  if grid.has(field.starting_pieces(:gold), square) { return 'G' }
-  if grid.has(field.starting_pieces(:blue), square) { return 'B' }
-  if grid.has(field.ground(), square) { '.' } else { '#' }
 }
 
 // The picture and its mirror image, after each of four quarter turns.

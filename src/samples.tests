@@ -1,12 +1,14 @@
-// Small games, and a way to write moves, for the tests of other modules.
+// What the tests of several modules share: small games, ways to write squares and moves, and a
+// library in the folder "games".
 import io
 import json
 import random { Rng }
 import ./board { Board }
-import ./grid { Square }
+import ./grid { Square, Squares }
 import ./library
 import ./position { Move, Position }
 import ./rules { Rules }
+import ./shelf { Shelf }
 import ./trial { Effort }
 import ./report
 
@@ -44,6 +46,16 @@ pub const hasty = Effort {
 }
 
 pub fn square(name: Str) -> Square { grid.square_at(Int(name[0] - 'a'), Int(name[1] - '1')) }
+
+// Such as "b1 a2".
+pub fn names(squares: Squares) -> Text { grid.list(squares).map(each => grid.name(each)).join(" ") }
+
+// What's on a square: G or B for a piece, . for nothing and # for a hole.
+pub fn mark(now: Position, at: Square) -> u8 {
+  if grid.has(now.pieces(:gold), at) { return 'G' }
+  if grid.has(now.pieces(:blue), at) { return 'B' }
+  if grid.has(now.empty, at) { '.' } else { '#' }
+}
 
 // Reads "b2" or "a1-b2".
 pub fn move(text: Str) -> Move {
@@ -187,6 +199,14 @@ pub fn as_ready(games: [report.Game]) -> List<library.Ready> {
 pub fn put_on_disk(contents: library.Library) {
   io.make_private_folders("games")
   io.save("games/library.json", json.encode(contents))
+}
+
+// Makes a library that has only these ready games.
+pub fn stock(games: [report.Game]) { put_on_disk(library.Library { ready: as_ready(games) }) }
+
+// The names of the favorites that a new run would list.
+pub fn saved_names() -> List<Text> {
+  Shelf.open("games").contents.favorites.map(each => each.name)
 }
 
 // The file just as it is, with nothing weeded out.

@@ -6,7 +6,7 @@ import ./board
 import ./library { Favorite, NameTaken }
 import ./report { Tally }
 import ./samples {
-  as_ready, assorted, game_of, isolation, on_disk, put_on_disk, race, three_in_a_row,
+  as_ready, assorted, game_of, isolation, on_disk, put_on_disk, race, saved_names, three_in_a_row,
 }
 
 with Fs, Disk, FileInfo, FileControl = FakeDisk.new()
@@ -14,10 +14,6 @@ with Fs, Disk, FileInfo, FileControl = FakeDisk.new()
 const file = "games/library.json"
 
 fn favorite(name: Str) -> Favorite { Favorite { name, game: game_of(race) } }
-
-fn names_on_disk() -> List<Text> {
-  Shelf.open("games").contents.favorites.map(each => each.name)
-}
 
 test "any game is read back exactly as it was saved" (seed: u64) {
   var rng = random.new(seed), shelf = Shelf.open("games")
@@ -33,9 +29,9 @@ test "a name that's taken doesn't replace its game, and a delete takes only its 
   other = Favorite { name: "a", game: game_of(three_in_a_row) }
   expect shelf.change(:save(other)) fails NameTaken {}
   shelf.change(:delete(other))
-  expect names_on_disk() == ["a", "b"]
+  expect saved_names() == ["a", "b"]
   shelf.change(:delete(favorite("a")))
-  expect names_on_disk() == ["b"]
+  expect saved_names() == ["b"]
 }
 
 test "a damaged file is reported and left alone" {
@@ -65,8 +61,7 @@ test "a change keeps all of a large library" {
   var rng = random.new(1)
   seen = List.filled_by(2000, _ => samples.any_rules(edit rng))
   favorites = List.filled_by(200, i => Favorite { name: "{i}", game: game_of(seen[i]) })
-  io.make_private_folders("games")
-  io.save(file, json.encode(Library { favorites, seen }))
+  put_on_disk(Library { favorites, seen })
 
   var shelf = Shelf.open("games")
   shelf.change(:save(favorite("new")))
@@ -81,7 +76,7 @@ test "copies that save at the same time keep each other's games" {
     })
   })
 
-  expect names_on_disk().sorted() == ["a", "b", "c"]
+  expect saved_names().sorted() == ["a", "b", "c"]
 }
 
 test "a crash, a failing disk or a power cut loses no favorite" {
@@ -98,7 +93,7 @@ test "a crash, a failing disk or a power cut loses no favorite" {
   }))
 
   Disk.restart(Sim.below(9))
-  names = names_on_disk()
+  names = saved_names()
   expect names == ["old", "new"] or (names == ["old"] and not was_saved)
 }
 
@@ -135,7 +130,7 @@ test "a game isn't ready if it's a favorite, a repeat or a fourth" {
   expect Shelf.open("games").contents.ready == as_ready(assorted[1..4])
 }
 
-fn Shelf.stock(edit self, game: Game) {
+fn Shelf.make_ready(edit self, game: Game) {
   @add(Find { game })
   @change(:catch_up)
 }
@@ -163,7 +158,7 @@ test "a game isn't made ready if another copy has just given it, or made it read
   turned = game_of(Rules { ..isolation, board: board.Board { width: 6, height: 5 } })
   second.add(Find { game: turned, may_repeat_theme: true })
   if each(true, false) {
-    first.stock(game_of(isolation))
+    first.make_ready(game_of(isolation))
   } else {
     first.change(:remember(isolation))
   }
@@ -177,7 +172,7 @@ test "a game isn't made ready behind another copy's of its kind, unless its them
   may_repeat_theme = each(true, false)
   var first = Shelf.open("games"), second = Shelf.open("games")
   second.add(Find { game: game_of(three_in_a_row), may_repeat_theme })
-  first.stock(assorted[3])
+  first.make_ready(assorted[3])
   second.change(:catch_up)
   expect on_disk().ready.size == if may_repeat_theme { 2 } else { 1 }
 }
@@ -191,7 +186,7 @@ test "games that can't be written stand in for the file's, and follow them as fa
   expect shelf.change(:save(favorite("a"))) fails io.Error { reason: :full, .. }
   expect shelf.ready().is_empty()
   for game in assorted[3..] {
-    shelf.stock(game) catch io.Error { reason: :full, .. } {}
+    shelf.make_ready(game) catch io.Error { reason: :full, .. } {}
   }
 
   expect shelf.ready() == assorted[3..] and not shelf.needs_catching_up()
@@ -205,7 +200,7 @@ test "games that can't be written stand in for the file's, and follow them as fa
 test "whatever fails, a ready game is never both in the file and held for offering from memory" {
   put_on_disk(Library { favorites: [favorite("a")], seen: [race] })
   var shelf = Shelf.open("games")
-  simulate(() => shelf.stock(assorted[0]) catch _ {})
+  simulate(() => shelf.make_ready(assorted[0]) catch _ {})
   expect shelf.finds.size + on_disk().ready.size <= 1
 
   Disk.restart(Sim.below(9))
@@ -217,6 +212,6 @@ test "a game is kept in just one place, whichever step of its write fails" {
   put_on_disk(Library {})
   var shelf = Shelf.open("games")
   Fs.failing_changes = [each(0..10)]
-  shelf.stock(assorted[0]) catch _ {}
+  shelf.make_ready(assorted[0]) catch _ {}
   expect shelf.finds.size + on_disk().ready.size == 1
 }

@@ -11,7 +11,8 @@ import ./recipes { Theme }
 import ./report
 import ./rules { Rules }
 import ./samples {
-  as_ready, assorted, brief, game_of, hasty, isolation, on_disk, put_on_disk, race, three_in_a_row,
+  as_ready, assorted, brief, game_of, hasty, isolation, on_disk, put_on_disk, race, saved_names,
+  stock, three_in_a_row,
 }
 import ./shelf { Shelf }
 import ./trial
@@ -214,10 +215,6 @@ test "one stray key doesn't end a match" {
   expect not rig.press("{key}y").contains("Gold played") or rig.session.has_quit()
 }
 
-fn saved_names() -> List<Text> {
-  Shelf.open("games").contents.favorites.map(each => each.name)
-}
-
 test "a game is named, saved and played again in a later run" {
   var first = playing(race)
   expect first.press("s  quick run \r").contains("Saved as quick run.")
@@ -402,8 +399,6 @@ test "paging down reaches the end of any rules, wherever they're shown" (seed: u
   expect rig.press("\x1b[6~".repeat(20)).contains(" {ending}")
   expect rig.press("\x1b[5~".repeat(20)).contains("Play: Gold")
 }
-
-fn stock(games: [report.Game]) { put_on_disk(Library { ready: as_ready(games) }) }
 
 fn Rig.on_table(self) -> report.Game { @state.sitting?.bout.game else panic("there's no match") }
 

@@ -9,6 +9,7 @@ import ./library { Favorite, Library }
 import ./position
 import ./recipes { Theme }
 import ./report
+import ./rig { Rig, down, escape, page_down, page_up, playing, shift_tab, up }
 import ./rules { Rules }
 import ./samples {
   as_ready, assorted, brief, game_of, hasty, isolation, on_disk, put_on_disk, race, saved_names,
@@ -19,43 +20,6 @@ import ./trial
 import ./wording
 
 with Fs, Disk, FileInfo, FileControl = FakeDisk.new()
-
-// The program on a screen with no terminal.
-data Rig { state: App, session: ui.Session }
-
-fn Rig.new(size: (Int, Int) = (80, 24), effort: trial.Effort = brief, seed: u64 = 1) -> Rig {
-  Rig { state: App.new(Shelf.open("games", effort), seed), session: ui.Session.new(size) }
-}
-
-fn playing(game: Rules, size: (Int, Int) = (80, 24), effort: trial.Effort = brief) -> Rig {
-  var rig = Rig.new(size, effort)
-  rig.state.sit_down("Test Game", game_of(game))
-  if rig.state.sitting?.bout.player == :blue { rig.state.rematch() }
-  rig
-}
-
-fn Rig.screen(edit self) -> Text {
-  @session.render((edit provider) => with ui.View = edit provider { show(edit @state) }).text()
-}
-
-fn Rig.press(edit self, keys: Str) -> Text {
-  @session.send_keys(keys, uses_alt: false)
-  @screen()
-}
-
-fn Rig.pass_time(edit self) {
-  @session.advance(50ms)
-  _ = @screen()
-}
-
-fn Rig.wait_for(edit self, text: Str) {
-  for _ in 0..10_000 {
-    if @screen().contains(text) { return }
-    @session.advance(50ms)
-  }
-
-  panic("it never showed {text}")
-}
 
 test "keys pick a piece, show its moves, play one and take it back" {
   var rig = playing(race)
@@ -98,17 +62,16 @@ test "a rematch swaps the sides" {
 test "a game is invented, and the next can be called off" {
   set_time_limit(120s)
   var rig = Rig.new()
-  expect rig.press("\x1b").contains("Inventing")
+  expect rig.press(escape).contains("Inventing")
   rig.wait_for("Candidate 1 is playing itself")
   rig.wait_for("Your turn")
   expect rig.press("n").contains("Inventing")
-  expect rig.press("\x1b").contains("Your turn")
+  expect rig.press(escape).contains("Your turn")
 }
 
 test "the inventing screen moves, and says why candidates were rejected" {
   set_time_limit(120s)
-  var rig = Rig.new()
-  rig.state = App.new(Shelf.open("games", trial.Effort { ..brief, quick_games: 1 }), 1)
+  var rig = Rig.new(effort: trial.Effort { ..brief, quick_games: 1 })
   rig.wait_for("Quick self-play")
   rig.wait_for("Rejected so far")
   expect report.Flaw.all.any(flaw => rig.screen().contains(flaw.text))
@@ -118,11 +81,9 @@ test "the inventing screen moves, and says why candidates were rejected" {
 
 test "the inventing screen shows the round at Strong, and counts its rejections" {
   set_time_limit(120s)
-  var rig = Rig.new()
 
   // A round of one game is always lopsided or drawish.
-  effort = trial.Effort { ..brief, strong_games: 1, strong_playouts: 4000 }
-  rig.state = App.new(Shelf.open("games", effort), 1)
+  var rig = Rig.new(effort: trial.Effort { ..brief, strong_games: 1, strong_playouts: 4000 })
   rig.wait_for("Self-play at Strong      0 of 1 games")
   expect rig.screen().contains("Deeper self-play         passed")
   earlier = rig.state.inventor?.rejections.size else panic("it's inventing")
@@ -149,7 +110,7 @@ test "t shows the game's trial results" {
   expect results.contains("first 8 moves")
     and results.contains("31 of 32")
     and results.contains("lost 9 of 16")
-  expect not rig.press("\x1b").contains("Gold won")
+  expect not rig.press(escape).contains("Gold won")
 }
 
 test "the longest results fit on 80 by 24" {
@@ -172,7 +133,7 @@ const older_library: [u8] = embed "golden/before_strong.json"
 // Opens a favorite in a new run, plays a move against the computer, and returns its results.
 fn results_of_favorite(index: Size) -> Text {
   var rig = Rig.new()
-  _ = rig.press("f{"\x1b[B".repeat(index)}\r")
+  _ = rig.press("f{down.repeat(index)}\r")
   expect not rig.state.wants_game
   results = rig.press("t")
   _ = rig.press("t")
@@ -201,7 +162,7 @@ test "older favorites still play, and keep their own results when the library is
   newer = results_of_favorite(2)
   expect newer.count("Gold won") == 3 and not newer.contains("no round")
 
-  _ = rig.press("f\x1b[B\x1b[Bxy")
+  _ = rig.press("f{down}{down}xy")
   expect saved_names() == ["Tall", "Wide"] and Shelf.open("games").contents.seen.size == 3
   expect results_of_favorite(0) == tall and results_of_favorite(1) == wide
 }
@@ -211,7 +172,7 @@ test "one stray key doesn't end a match" {
   var rig = playing(race)
   before = rig.press("\t \t ")
   expect rig.press(key).contains("Abandon this match?")
-  expect rig.press("\x1b") == before and not rig.session.has_quit()
+  expect rig.press(escape) == before and not rig.session.has_quit()
   expect not rig.press("{key}y").contains("Gold played") or rig.session.has_quit()
 }
 
@@ -249,11 +210,11 @@ test "a save that fails says so" {
 
 test "a favorite is only deleted after a yes" {
   var rig = playing(race)
-  expect rig.press("sa\rsb\rf\x1b[Bx").contains("Delete b for good?")
-  _ = rig.press("\x1b")
-  _ = rig.press("yx\x1b[Ay")
+  expect rig.press("sa\rsb\rf{down}x").contains("Delete b for good?")
+  _ = rig.press(escape)
+  _ = rig.press("yx{up}y")
   expect saved_names() == ["a", "b"]
-  _ = rig.press("\x1b[Bxy")
+  _ = rig.press("{down}xy")
   expect saved_names() == ["a"]
   expect rig.press("xy\rx").contains("There are none yet.")
 }
@@ -269,7 +230,7 @@ fn with_favorites() -> Rig {
 test "the favorite that's selected is the one that's described and played" {
   var rig = with_favorites()
   expect rig.press("f").contains("far row")
-  second = rig.press("\x1b[B")
+  second = rig.press(down)
   expect second.contains("unbroken line") and not second.contains("far row")
   _ = rig.press("\r")
   expect rig.state.sitting?.bout.game == game_of(three_in_a_row)
@@ -278,7 +239,7 @@ test "the favorite that's selected is the one that's described and played" {
 }
 
 test "a delete takes the selected favorite, and no other" {
-  (keys, left) = each(("fxy", "b"), ("f\x1b[Bxy", "a"))
+  (keys, left) = each(("fxy", "b"), ("f{down}xy", "a"))
   var rig = with_favorites()
   _ = rig.press(keys)
   expect saved_names() == [left]
@@ -287,11 +248,7 @@ test "a delete takes the selected favorite, and no other" {
 test "no game is used up while the favorites are open" {
   var rig = Rig.new()
   _ = rig.press("f")
-  for _ in 0..3 {
-    rig.session.advance(50ms)
-    _ = rig.screen()
-  }
-
+  for _ in 0..3 { rig.pass_time() }
   expect rig.state.inventor is some(busy) and busy.trial is none
 }
 
@@ -380,14 +337,14 @@ test "a side's numbers aren't cut off under a tall board" {
 test "on a small screen, the rules scroll" {
   var rig = playing(race, (60, 18))
   expect not rig.screen().contains("draw.")
-  expect rig.press("\x1b[6~\x1b[6~").contains("draw.")
+  expect rig.press("{page_down}{page_down}").contains("draw.")
 }
 
 test "on a small screen, a favorite's rules scroll too" {
   var rig = playing(race, (60, 18))
   expect not rig.press("s\rsb\rf").contains("draw.")
-  expect rig.press("\x1b[6~\x1b[6~").contains("draw.")
-  expect rig.press("\x1b[B").contains("Play: Gold")
+  expect rig.press("{page_down}{page_down}").contains("draw.")
+  expect rig.press(down).contains("Play: Gold")
 }
 
 test "paging down reaches the end of any rules, wherever they're shown" (seed: u64, size: u8) {
@@ -396,11 +353,9 @@ test "paging down reaches the end of any rules, wherever they're shown" (seed: u
   var rig = playing(game, (50 + size % 16 * 2, 14 + size / 16))
   _ = rig.press(each("", "s\rf"))
   ending = wording.describe(game).last()?.text.words().last() else panic("there are no rules")
-  expect rig.press("\x1b[6~".repeat(20)).contains(" {ending}")
-  expect rig.press("\x1b[5~".repeat(20)).contains("Play: Gold")
+  expect rig.press(page_down.repeat(20)).contains(" {ending}")
+  expect rig.press(page_up.repeat(20)).contains("Play: Gold")
 }
-
-fn Rig.on_table(self) -> report.Game { @state.sitting?.bout.game else panic("there's no match") }
 
 test "games become ready behind a half-typed name, and change only the count" {
   set_time_limit(120s)
@@ -411,7 +366,7 @@ test "games become ready behind a half-typed name, and change only the count" {
   naming = rig.press("sHalf a na")
   while rig.state.is_busy() { rig.pass_time() }
   expect rig.screen() == naming.replace("Ready: 0", "Ready: 3") and naming.contains("Half a na")
-  expect rig.press("\x1b") == before.replace("Ready: 0", "Ready: 3")
+  expect rig.press(escape) == before.replace("Ready: 0", "Ready: 3")
   expect rig.screen().contains("Ready: 3") and rig.session.next_timeout() is none
 
   expect on_disk().seen.size == 1 and on_disk().ready.size == 3
@@ -458,7 +413,7 @@ test "a start and n give the oldest ready game at once, with its own results" {
   _ = rig.press("t")
   rig.wait_for("Your turn")
   expect rig.press("\t \t n").contains("Abandon this match?")
-  _ = rig.press("\x1b")
+  _ = rig.press(escape)
   expect on_disk() == Library { seen: [assorted[0].rules], ready: as_ready(assorted[1..3]) }
 
   expect rig.press("ny").contains("Ready: 1") and rig.on_table() == assorted[1]
@@ -468,7 +423,7 @@ test "a start and n give the oldest ready game at once, with its own results" {
 test "a rematch, a favorite, a save and a delete use up no ready game" {
   var rig = playing(race)
   stock(assorted[..3])
-  expect rig.press("s\rrf\rsSecond\rf\x1b[Bxy\x1b").contains("Ready: 3")
+  expect rig.press("s\rrf\rsSecond\rf{down}xy{escape}").contains("Ready: 3")
   expect saved_names() == ["Test Game"] and on_disk().ready == as_ready(assorted[..3])
   _ = rig.press("n")
   expect rig.on_table() == assorted[0]
@@ -484,7 +439,7 @@ test "the inventing screen takes up the work that was done behind the match" {
   inventing = rig.press("n")
   expect inventing.contains("Candidate 7 is playing itself")
     and inventing.contains("Rejected so far")
-  expect rig.press("\x1b") == before
+  expect rig.press(escape) == before
   expect rig.press("rn") == inventing
   expect rig.press("f\rn") == inventing
 }
@@ -529,9 +484,6 @@ test "a seed gives the same games, however long they're played" {
 
   expect runs[0] == runs[1]
 }
-
-const up = "\x1b[A"
-const shift_tab = "\x1b[Z"
 
 // Three queens a side, which leave holes behind them.
 const queens = Rules {
@@ -626,8 +578,6 @@ test "the board turns with a piece in hand, and stays turned through a move and 
   expect board_lines(rig.press("u"))[4..] == ["5│░░░│○│○│○│░░░│", "edcba"]
 }
 
-fn Rig.bout(self) -> read Contest { (@state.sitting else panic("there's no match")).bout }
-
 // Plays Gold at Strong to the end, always making the first legal move.
 fn match_at_strong(turns_while_waiting: Bool) -> Rig {
   var rig = playing(queens)
@@ -663,9 +613,12 @@ test "the board stays turned through dialogs and the inventing screen, but no ma
   (unturned, turned) = ("54321 abcde", "12345 edcba")
   var rig = playing(queens)
   expect labels(rig.press("vsvivid\r")) == turned and saved_names() == ["vivid"]
-  for keys in ["tv\x1b", "fv\x1b", "sv\x1b", "nv\x1b"] { expect labels(rig.press(keys)) == turned }
+  for keys in ["tv{escape}", "fv{escape}", "sv{escape}", "nv{escape}"] {
+    expect labels(rig.press(keys)) == turned
+  }
+
   expect rig.press("\t \t qv").contains("Abandon this match?")
-  expect labels(rig.press("\x1bu")) == turned
+  expect labels(rig.press("{escape}u")) == turned
 
   expect labels(rig.press("r")) == unturned
   expect labels(rig.press("v")) == turned
@@ -730,7 +683,7 @@ fn playing_with_favorites(game: Rules) -> Rig {
 }
 
 test "choosing a favorite in mid-match asks first" {
-  refusal = each("\x1b", "n")
+  refusal = each(escape, "n")
   var rig = playing_with_favorites(samples.open_links)
   _ = rig.press(" ")
   rig.wait_for("Blue played")
@@ -739,7 +692,7 @@ test "choosing a favorite in mid-match asks first" {
   expect rig.press("f\r").contains("Abandon this match?")
   expect rig.press(refusal) == before and rig.bout().course == course
 
-  expect rig.press("f\x1b[B\r").contains("Abandon this match?")
+  expect rig.press("f{down}\r").contains("Abandon this match?")
   started = rig.press("y")
   expect rig.on_table() == game_of(three_in_a_row) and rig.state.dialog is none
   expect started.starts_with("b · ") and labels(started) == "4321 abcd"
@@ -762,7 +715,22 @@ test "a favorite starts without asking when there's no match to lose" {
 
 // Every key that the program has, but Ctrl-C and the take-backs.
 const keys_but_undo: List<Str> = [
-  " ", "\r", "\t", "\x1b", "\x1b[B", "\x1b[6~", "d", "f", "n", "q", "r", "s", "t", "v", "x", "y",
+  " ",
+  "\r",
+  "\t",
+  escape,
+  down,
+  page_down,
+  "d",
+  "f",
+  "n",
+  "q",
+  "r",
+  "s",
+  "t",
+  "v",
+  "x",
+  "y",
 ]
 
 // Tries every run of this many keys, and stops at a yes to the question.
@@ -786,8 +754,6 @@ test "no three keys abandon a match, unless the screen has asked and the last is
   expect_match_kept(rig, false, 3)
 }
 
-const page_down = "\x1b[6~"
-
 // What's beside the board's top edge, without the scroll bar.
 fn first_line_of_rules(screen: Str) -> Text {
   beside = screen.lines()[1].cut_text("┐").1 else panic("no board is shown")
@@ -800,7 +766,7 @@ test "the rules stay scrolled within a match, and every match opens them at thei
   stock(assorted[..1])
   scrolled = first_line_of_rules(rig.press("s\r{page_down}{page_down}"))
   expect not scrolled.contains("Play:")
-  for keys in ["v", "v", "t\x1b", "f\x1b", "\t \t ", "u"] {
+  for keys in ["v", "v", "t{escape}", "f{escape}", "\t \t ", "u"] {
     expect not first_line_of_rules(rig.press(keys)).contains("Play:")
   }
 
@@ -830,10 +796,10 @@ test "only paging moves the rules, until a match opens them afresh" (
   for step in [Reading.page_down] + steps.first_items(12) {
     shown = first_line_of_rules(rig.press(match step {
       :page_down => page_down
-      :page_up => "\x1b[5~"
-      :open_dialog => "{recipes.pick(edit rng, ["t", "f", "s"])}{page_down}\x1b"
-      :move_and_undo => "\t \t uv\x1bv"
-      :call_off_game => "n{page_down}\x1b"
+      :page_up => page_up
+      :open_dialog => "{recipes.pick(edit rng, ["t", "f", "s"])}{page_down}{escape}"
+      :move_and_undo => "\t \t uv{escape}v"
+      :call_off_game => "n{page_down}{escape}"
       :rematch => "r"
       :favorite => "f\r"
     }))
@@ -971,7 +937,7 @@ test "the square that a piece has just left keeps its ~ where the player may go"
   expect marks_on(rig.screen(), "c3") == "·~·"
   expect marks_on(rig.press(" "), "c3") == "+~+"
   expect marks_on(rig.press("l"), "c3") == "[~]"
-  holding_a1 = rig.press("\x1bhhjj ")
+  holding_a1 = rig.press("{escape}hhjj ")
   expect rig.bout().picked == samples.square("a1") and marks_on(holding_a1, "c3") == "~"
 }
 

@@ -15,6 +15,9 @@ import ./samples {
   as_ready, assorted, brief, game_of, hasty, isolation, on_disk, put_on_disk, race, saved_names,
   stock, three_in_a_row,
 }
+import ./screen_text {
+  board_lines, cursor_on, first_line_of_rules, labels, marks_on, panes, squeezed,
+}
 import ./shelf { Shelf }
 import ./trial
 import ./wording
@@ -267,34 +270,15 @@ test "no keys break the screen, at any size" (choices: List<u8>, seed: u64, colu
   expect rig.state.sitting is not none
 }
 
-// The text in the board's column and the text to the right of it, without their spaces.
-fn halves(screen: Str) -> (Text, Text) {
-  lines = screen.lines()
-  (before, _) = lines[1].cut_text("Play:")
-  width = before.char_count()
-  var left = "", right = ""
-  for line in lines[1..] {
-    for column, char in line.char_list() {
-      if char == ' ' { continue }
-      if column < width { left.push_char(char) } else { right.push_char(char) }
-    }
-  }
-
-  (left, right)
-}
-
 test "every word of the rules is on an 80 by 24 screen" {
   set_time_limit(120s)
   is_turned = each(false, true)
   var rng = random.new(1)
   for index in 0..800 {
     game = recipes.propose(Theme.all[index % Theme.all.size], edit rng)
-    words = wording.describe(game, is_turned)
-      .map(part => "{part.topic}:{part.text}")
-      .join("")
-      .replace(" ", "")
+    words = squeezed(wording.describe(game, is_turned).map(part => "{part.topic}:{part.text}"))
     var rig = playing(game)
-    expect halves(rig.press(if is_turned { "v" } else { "" })).1.contains(words)
+    expect squeezed(panes(rig.press(if is_turned { "v" } else { "" })).right).contains(words)
   }
 }
 
@@ -304,7 +288,7 @@ test "the whole board and every number stay on an 80 by 24 screen, all through a
   for index in 0..300 {
     var rig = playing(recipes.propose(Theme.all[index % Theme.all.size], edit rng))
     loop {
-      (left, _) = halves(rig.screen())
+      left = squeezed(panes(rig.screen()).left)
       edit current = rig.state.sitting else panic("there's a match")
       edit bout = current.bout
       now = bout.now()
@@ -491,32 +475,6 @@ const queens = Rules {
   turn: :move(rules.Movement { gait: :queen, crumbles: true }),
 }
 
-// The board's rows from the top, and then its letters, without their spaces.
-fn board_lines(screen: Str) -> List<Text> {
-  lines = screen.lines()
-  bottom = lines.find_where(line => line.contains("┘")) else panic("no board is shown")
-  width = lines[bottom].cut_text("┘").0.char_count() + 1
-  shown = lines[..=bottom].filter(line => line.get(0) is some('1'..='7')) + [lines[bottom + 1]]
-  shown.map(
-    line => line.char_list().first_items(width).map(char => "{char}").join("").replace(" ", "")
-  )
-}
-
-// The rows' numbers from the top, and the letters from the left, such as "4321 abcd".
-fn labels(screen: Str) -> Text {
-  lines = board_lines(screen)
-  numbers = lines[..lines.size - 1].map(line => "{line[..1]}").join("")
-  "{numbers} {lines[lines.size - 1]}"
-}
-
-// The square that the cursor is drawn on, by the labels beside and below it.
-fn cursor_on(screen: Str) -> Text {
-  lines = board_lines(screen)
-  row = lines.first_where(line => line.contains("[")) else panic("there's no cursor")
-  column = row.cut('[').0.count("│") - 1
-  "{lines[lines.size - 1][column..=column]}{row[..1]}"
-}
-
 test "v turns the board, and the cursor keeps its square and follows the screen" {
   var rig = playing(isolation)
   before = rig.screen()
@@ -649,7 +607,7 @@ test "a turned board stays turned at every size" {
 
 test "the rules beside a turned board give directions as they look, but a favorite's don't turn" {
   var rig = playing(race, (140, 45))
-  turned = halves(rig.press("s\rv")).1
+  turned = squeezed(panes(rig.press("s\rv")).right)
   expect turned.contains("(Golddown,Blueup)") and turned.contains("thebottomforGold,thetopforBlue")
   expect rig.press("f").contains("Gold up")
 }
@@ -752,12 +710,6 @@ test "no three keys abandon a match, unless the screen has asked and the last is
   var rig = playing_with_favorites(race)
   expect rig.press("\t \t ").contains("Gold played")
   expect_match_kept(rig, false, 3)
-}
-
-// What's beside the board's top edge, without the scroll bar.
-fn first_line_of_rules(screen: Str) -> Text {
-  beside = screen.lines()[1].cut_text("┐").1 else panic("no board is shown")
-  "{beside.replace("┃", "").trim()}"
 }
 
 test "the rules stay scrolled within a match, and every match opens them at their start" {
@@ -899,14 +851,6 @@ fn Rig.exchange(edit self, mine: Str, reply: Str) {
   }
 
   panic("it never replied {reply}")
-}
-
-// What's drawn across the middle of a square, without its spaces.
-fn marks_on(screen: Str, name: Str) -> Text {
-  lines = board_lines(screen)
-  column = lines[lines.size - 1].find(name[0]) else panic("there's no such column")
-  row = lines.first_where(line => line[0] == name[1]) else panic("there's no such row")
-  "{row.split_text("│").list()[column + 1]}"
 }
 
 test "a square whose piece was just captured keeps its × where a piece may be added" {

@@ -1,6 +1,8 @@
+// The keys that play a match. The other tests of the screens are in screens/, by subject.
 import io
 import random
 import system { FakeDisk }
+import ./app
 import ./board
 import ./commentary
 import ./contest { Contest }
@@ -9,18 +11,17 @@ import ./library { Favorite, Library }
 import ./position
 import ./recipes { Theme }
 import ./report
-import ./rig { Rig, down, escape, page_down, page_up, playing, shift_tab, up }
 import ./rules { Rules }
 import ./samples {
-  as_ready, assorted, brief, game_of, hasty, isolation, on_disk, put_on_disk, race, saved_names,
-  stock, three_in_a_row,
-}
-import ./screen_text {
-  board_lines, cursor_on, first_line_of_rules, labels, marks_on, panes, squeezed,
+  as_ready, assorted, brief, game_of, hasty, isolation, on_disk, race, saved_names, stock,
 }
 import ./shelf { Shelf }
 import ./trial
 import ./wording
+import ./screens/rig { Rig, down, escape, page_down, page_up, playing, shift_tab, up }
+import ./screens/screen_text {
+  board_lines, cursor_on, first_line_of_rules, labels, marks_on, panes, squeezed,
+}
 
 with Fs, Disk, FileInfo, FileControl = FakeDisk.new()
 
@@ -127,132 +128,6 @@ test "the longest results fit on 80 by 24" {
   }
 
   expect results.count("Gold won") == 3 and results.count("Limits:") == 3
-}
-
-// Two favorites that were saved before trials had a round at Strong. One is the other on its side,
-// and its copycat lost only 2 games.
-const older_library: [u8] = embed "golden/before_strong.json"
-
-// Opens a favorite in a new run, plays a move against the computer, and returns its results.
-fn results_of_favorite(index: Size) -> Text {
-  var rig = Rig.new()
-  _ = rig.press("f{down.repeat(index)}\r")
-  expect not rig.state.wants_game
-  results = rig.press("t")
-  _ = rig.press("t")
-  rig.wait_for("Your turn")
-  _ = rig.press("\t \t ")
-  rig.wait_for("Your turn")
-  expect rig.state.sitting?.bout.now().moves_played() is some(2 | 3)
-  results
-}
-
-test "older favorites still play, and keep their own results when the library is rewritten" {
-  io.make_private_folders("games")
-  io.save("games/library.json", older_library)
-  tall = results_of_favorite(0)
-  wide = results_of_favorite(1)
-  expect tall.contains("Gold won 14, Blue won 17, 1 drawn") and tall.contains("lost 9 of 16")
-  expect wide.contains("Gold won 19, Blue won 13, 0 drawn") and wide.contains("lost 2 of 16")
-  for results in [tall, wide] {
-    expect results.contains("no round at Strong was played") and results.count("Gold won") == 2
-  }
-
-  var rig = playing(race)
-  _ = rig.press("s\r")
-  expect saved_names() == ["Tall", "Wide", "Test Game"]
-  expect results_of_favorite(0) == tall and results_of_favorite(1) == wide
-  newer = results_of_favorite(2)
-  expect newer.count("Gold won") == 3 and not newer.contains("no round")
-
-  _ = rig.press("f{down}{down}xy")
-  expect saved_names() == ["Tall", "Wide"] and Shelf.open("games").contents.seen.size == 3
-  expect results_of_favorite(0) == tall and results_of_favorite(1) == wide
-}
-
-test "one stray key doesn't end a match" {
-  key = each("n", "r", "q")
-  var rig = playing(race)
-  before = rig.press("\t \t ")
-  expect rig.press(key).contains("Abandon this match?")
-  expect rig.press(escape) == before and not rig.session.has_quit()
-  expect not rig.press("{key}y").contains("Gold played") or rig.session.has_quit()
-}
-
-test "a game is named, saved and played again in a later run" {
-  var first = playing(race)
-  expect first.press("s  quick run \r").contains("Saved as quick run.")
-  expect not first.session.has_quit() and saved_names() == ["quick run"]
-
-  var second = Rig.new()
-  expect second.press("f").contains("far row")
-  expect second.press("\r").contains("quick run · a game of racing")
-  expect second.state.sitting?.bout.game == game_of(race) and not second.state.wants_game
-}
-
-test "a name that's taken is refused, and can be mended" {
-  var first = playing(race), second = playing(three_in_a_row)
-  _ = first.press("s\r")
-  expect second.press("s\r").contains("Not saved: another favorite has that name.")
-  expect not second.press("Other").contains("Not saved")
-  _ = second.press("\r")
-  expect saved_names() == ["Test Game", "Other"]
-}
-
-test "a name with nothing to see in it counts as no name" {
-  typed = each(" ", "\u{a0}", "\u{200b}", "\u{200d}", " \u{2060} \u{feff}")
-  var rig = playing(race)
-  expect rig.press("s{typed}\r").contains("Saved as Test Game.") and saved_names() == ["Test Game"]
-}
-
-test "a save that fails says so" {
-  var rig = playing(race)
-  Fs.free_bytes = 0
-  expect rig.press("s\r").contains("Not saved") and saved_names().is_empty()
-}
-
-test "a favorite is only deleted after a yes" {
-  var rig = playing(race)
-  expect rig.press("sa\rsb\rf{down}x").contains("Delete b for good?")
-  _ = rig.press(escape)
-  _ = rig.press("yx{up}y")
-  expect saved_names() == ["a", "b"]
-  _ = rig.press("{down}xy")
-  expect saved_names() == ["a"]
-  expect rig.press("xy\rx").contains("There are none yet.")
-}
-
-fn with_favorites() -> Rig {
-  var rig = playing(race)
-  _ = rig.press("sa\r")
-  rig.state.sit_down("b", game_of(three_in_a_row))
-  _ = rig.press("s\r")
-  rig
-}
-
-test "the favorite that's selected is the one that's described and played" {
-  var rig = with_favorites()
-  expect rig.press("f").contains("far row")
-  second = rig.press(down)
-  expect second.contains("unbroken line") and not second.contains("far row")
-  _ = rig.press("\r")
-  expect rig.state.sitting?.bout.game == game_of(three_in_a_row)
-  _ = rig.press("f\r")
-  expect rig.state.sitting?.bout.game == game_of(race)
-}
-
-test "a delete takes the selected favorite, and no other" {
-  (keys, left) = each(("fxy", "b"), ("f{down}xy", "a"))
-  var rig = with_favorites()
-  _ = rig.press(keys)
-  expect saved_names() == [left]
-}
-
-test "no game is used up while the favorites are open" {
-  var rig = Rig.new()
-  _ = rig.press("f")
-  for _ in 0..3 { rig.pass_time() }
-  expect rig.state.inventor is some(busy) and busy.trial is none
 }
 
 test "no keys break the screen, at any size" (choices: List<u8>, seed: u64, columns: u8, rows: u8) {
@@ -622,94 +497,6 @@ test "a ready game that's a sure win is dropped, whatever its results say" {
   stock([game_of(samples.open_links), assorted[0]])
   expect Rig.new().on_table() == assorted[0]
   expect on_disk() == Library { seen: [assorted[0].rules] }
-}
-
-test "a favorite that's a sure win still opens, plays and is saved under a second name" {
-  kept = Favorite { name: "Span", game: game_of(samples.open_links) }
-  put_on_disk(Library { favorites: [kept], ready: as_ready([kept.game]) })
-  expect results_of_favorite(0).contains("Gold won 80, Blue won 72, 8 drawn")
-
-  var rig = Rig.new()
-  expect rig.press("f\rsSecond\r").contains("Saved as Second.")
-  expect on_disk().favorites == [kept, Favorite { ..kept, name: "Second" }]
-}
-
-// The player is Gold, with the favorites "a" and "b" saved.
-fn playing_with_favorites(game: Rules) -> Rig {
-  _ = with_favorites()
-  playing(game)
-}
-
-test "choosing a favorite in mid-match asks first" {
-  refusal = each(escape, "n")
-  var rig = playing_with_favorites(samples.open_links)
-  _ = rig.press(" ")
-  rig.wait_for("Blue played")
-  before = rig.press("vk")
-  course = copy rig.bout().course
-  expect rig.press("f\r").contains("Abandon this match?")
-  expect rig.press(refusal) == before and rig.bout().course == course
-
-  expect rig.press("f{down}\r").contains("Abandon this match?")
-  started = rig.press("y")
-  expect rig.on_table() == game_of(three_in_a_row) and rig.state.dialog is none
-  expect started.starts_with("b · ") and labels(started) == "4321 abcd"
-}
-
-test "a favorite starts without asking when there's no match to lose" {
-  var rig = playing_with_favorites(Rules { ..samples.open_links, move_limit: 2 })
-  match each(0..4) {
-    0 => {}
-    1 => expect rig.press(" u").contains("Moves played: 0")
-    2 => {
-      _ = rig.press(" ")
-      rig.wait_for("That was move 2")
-    }
-    else => expect rig.press(" ny").contains("Inventing")
-  }
-
-  expect rig.press("f\r").starts_with("a · ") and rig.state.dialog is none
-}
-
-// Every key that the program has, but Ctrl-C and the take-backs.
-const keys_but_undo: List<Str> = [
-  " ",
-  "\r",
-  "\t",
-  escape,
-  down,
-  page_down,
-  "d",
-  "f",
-  "n",
-  "q",
-  "r",
-  "s",
-  "t",
-  "v",
-  "x",
-  "y",
-]
-
-// Tries every run of this many keys, and stops at a yes to the question.
-fn expect_match_kept(before: Rig, is_asked: Bool, keys_left: Size) {
-  for key in keys_but_undo {
-    if is_asked and key == "y" { continue }
-    var rig = copy before
-    screen = rig.press(key)
-    expect rig.bout().course == before.bout().course
-    expect not rig.state.wants_game and not rig.session.has_quit()
-    if keys_left > 1 {
-      expect_match_kept(rig, screen.contains("Abandon this match?"), keys_left - 1)
-    }
-  }
-}
-
-test "no three keys abandon a match, unless the screen has asked and the last is y" {
-  set_time_limit(120s)
-  var rig = playing_with_favorites(race)
-  expect rig.press("\t \t ").contains("Gold played")
-  expect_match_kept(rig, false, 3)
 }
 
 test "the rules stay scrolled within a match, and every match opens them at their start" {

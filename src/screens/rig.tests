@@ -1,13 +1,13 @@
 // Runs the whole program on a screen with no terminal, for the tests of its screens.
 import extra/term_ui as ui
-import ./app { App }
-import ./contest { Contest }
-import ./report { Game }
-import ./rules { Rules }
-import ./samples { brief, game_of }
-import ./shelf { Shelf }
-import ./trial { Effort }
-import ./view
+import ../app { App }
+import ../contest { Contest }
+import ../report { Game }
+import ../rules { Rules }
+import ../samples { brief, game_of, race, three_in_a_row }
+import ../shelf { Shelf }
+import ../trial { Effort }
+import ../view
 
 // What a terminal sends for these keys. Tab is "\t", and Enter is "\r".
 pub const escape = "\x1b"
@@ -57,3 +57,18 @@ pub fn Rig.wait_for(edit self, text: Str) {
 pub fn Rig.bout(self) -> read Contest { (@state.sitting else panic("there's no match")).bout }
 
 pub fn Rig.on_table(self) -> Game { @bout().game }
+
+// The player is in a match of "b", having saved a race as "a" and three in a row as "b".
+pub fn with_favorites() -> Rig {
+  var rig = playing(race)
+  _ = rig.press("sa\r")
+  rig.state.sit_down("b", game_of(three_in_a_row))
+  _ = rig.press("s\r")
+  rig
+}
+
+// The player is Gold, with the favorites "a" and "b" saved.
+pub fn playing_with_favorites(game: Rules) -> Rig {
+  _ = with_favorites()
+  playing(game)
+}

@@ -1,5 +1,5 @@
 // Reads a board, and the rules beside it, back from the text of a screen.
-import ./game_view
+import ../game_view
 
 // The lines of a screen from the board's top edge down, cut in two where the board's column ends.
 pub data Panes { left: List<Text> = [], right: List<Text> = [] }

@@ -1,5 +1,4 @@
 // The keys that play a match. The other tests of the screens are in screens/, by subject.
-import io
 import random
 import system { FakeDisk }
 import ./app
@@ -7,16 +6,10 @@ import ./board
 import ./commentary
 import ./contest { Contest }
 import ./grid
-import ./library { Favorite, Library }
 import ./position
 import ./recipes { Theme }
-import ./report
 import ./rules { Rules }
-import ./samples {
-  as_ready, assorted, brief, game_of, hasty, isolation, on_disk, race, saved_names, stock,
-}
-import ./shelf { Shelf }
-import ./trial
+import ./samples { assorted, game_of, hasty, isolation, race, saved_names, stock }
 import ./wording
 import ./screens/rig { Rig, down, escape, page_down, page_up, playing, shift_tab, up }
 import ./screens/screen_text {
@@ -61,73 +54,6 @@ test "a rematch swaps the sides" {
   expect swapped.contains("You are Blue.")
   expect swapped.contains("Gold (CPU)") and swapped.contains("Blue (you)")
   rig.wait_for("Gold played")
-}
-
-test "a game is invented, and the next can be called off" {
-  set_time_limit(120s)
-  var rig = Rig.new()
-  expect rig.press(escape).contains("Inventing")
-  rig.wait_for("Candidate 1 is playing itself")
-  rig.wait_for("Your turn")
-  expect rig.press("n").contains("Inventing")
-  expect rig.press(escape).contains("Your turn")
-}
-
-test "the inventing screen moves, and says why candidates were rejected" {
-  set_time_limit(120s)
-  var rig = Rig.new(effort: trial.Effort { ..brief, quick_games: 1 })
-  rig.wait_for("Quick self-play")
-  rig.wait_for("Rejected so far")
-  expect report.Flaw.all.any(flaw => rig.screen().contains(flaw.text))
-  _ = rig.press("q")
-  expect rig.session.has_quit()
-}
-
-test "the inventing screen shows the round at Strong, and counts its rejections" {
-  set_time_limit(120s)
-
-  // A round of one game is always lopsided or drawish.
-  var rig = Rig.new(effort: trial.Effort { ..brief, strong_games: 1, strong_playouts: 4000 })
-  rig.wait_for("Self-play at Strong      0 of 1 games")
-  expect rig.screen().contains("Deeper self-play         passed")
-  earlier = rig.state.inventor?.rejections.size else panic("it's inventing")
-  rig.wait_for("Candidate {earlier + 2} is playing itself")
-  rejections = copy (rig.state.inventor?.rejections else panic("it's inventing"))
-  flaw = rejections[earlier]
-  expect rig.screen().contains("{rejections.count(each => each == flaw)}  {flaw.text}")
-}
-
-test "t shows the game's trial results" {
-  var rig = playing(race)
-  results = rig.press("t")
-  expect results.contains("160 games, at 150 playouts")
-  expect results.contains("████████████▒▒▒▒▒▒▒▒▒▒··  Gold won 80, Blue won 72, 8 drawn")
-  expect results.contains("Gold won 14, Blue won 17, 1 drawn") and results.contains("had 22 moves")
-  (quick, some(later)) = results.cut_text("Deeper self-play: 32 games, at 1,200 playouts")
-    else panic("no deeper games are shown")
-  (deep, some(strong)) = later.cut_text("Self-play at Strong: 32 games, at 4,000 playouts")
-    else panic("no games at Strong are shown")
-  expect strong.contains("Gold won 18, Blue won 12, 2 drawn") and strong.contains("had 25 moves")
-  expect strong.contains("66% of the wins for one side, and 25% draws")
-  expect quick.contains("60% of the wins for one side, and 20% draws")
-  expect deep.contains("66% of the wins for one side, and 25% draws")
-  expect results.contains("first 8 moves")
-    and results.contains("31 of 32")
-    and results.contains("lost 9 of 16")
-  expect not rig.press(escape).contains("Gold won")
-}
-
-test "the longest results fit on 80 by 24" {
-  var game = game_of(race), rig = Rig.new()
-  game.report.positions_searched = 30_400_000
-  game.report.mirroring.fewest_losses = 16
-  rig.state.sit_down("Midnight Causeway", game)
-  results = rig.press("t")
-  for text in ["was tested", "Quick self-play", "searched).", "lost 16 of 16 games.", "Esc close"] {
-    expect results.contains(text)
-  }
-
-  expect results.count("Gold won") == 3 and results.count("Limits:") == 3
 }
 
 test "no keys break the screen, at any size" (choices: List<u8>, seed: u64, columns: u8, rows: u8) {
@@ -214,134 +140,6 @@ test "paging down reaches the end of any rules, wherever they're shown" (seed: u
   ending = wording.describe(game).last()?.text.words().last() else panic("there are no rules")
   expect rig.press(page_down.repeat(20)).contains(" {ending}")
   expect rig.press(page_up.repeat(20)).contains("Play: Gold")
-}
-
-test "games become ready behind a half-typed name, and change only the count" {
-  set_time_limit(120s)
-  var rig = Rig.new(effort: hasty)
-  rig.wait_for("Ready: 0")
-  rig.wait_for("Your turn")
-  before = rig.press("hk")
-  naming = rig.press("sHalf a na")
-  while rig.state.is_busy() { rig.pass_time() }
-  expect rig.screen() == naming.replace("Ready: 0", "Ready: 3") and naming.contains("Half a na")
-  expect rig.press(escape) == before.replace("Ready: 0", "Ready: 3")
-  expect rig.screen().contains("Ready: 3") and rig.session.next_timeout() is none
-
-  expect on_disk().seen.size == 1 and on_disk().ready.size == 3
-  expect Set.of(on_disk().lineup().map(game => recipes.theme_of(game))).size == 4
-}
-
-test "a game that becomes ready leaves the piece in hand and the message" {
-  set_time_limit(120s)
-  var rig = playing(race, effort: hasty)
-  before = rig.press("\t u")
-  expect before.contains("no move to take back") and rig.state.sitting?.bout.picked is not none
-  rig.wait_for("Ready: 1")
-  expect rig.screen() == before.replace("Ready: 0", "Ready: 1")
-}
-
-test "the open favorites don't change when a game becomes ready, whatever another copy did" {
-  set_time_limit(120s)
-  var rig = playing(race, effort: hasty), other = Shelf.open("games", hasty)
-  before = rig.press("sa\rsb\rfx")
-  other.change(:delete(Favorite { name: "a", game: game_of(race) }))
-  while rig.state.ready_count() == 0 { rig.pass_time() }
-  expect rig.screen() == before and before.contains("Delete a for good?")
-  _ = rig.press("y")
-  expect saved_names() == ["b"]
-}
-
-test "inventing pauses until the computer has moved, and goes on when the match is over" {
-  var rig = playing(Rules { ..race, move_limit: 2 })
-  _ = rig.press("d\t \t ")
-  while rig.state.sitting?.bout.is_computers_turn() == true {
-    expect rig.state.inventor is some(busy) and busy.trial is none
-    rig.pass_time()
-  }
-
-  rig.pass_time()
-  expect rig.state.sitting?.bout.now().is_over() == true and rig.state.inventor?.trial is not none
-}
-
-test "a start and n give the oldest ready game at once, with its own results" {
-  stock(assorted[..3])
-  var rig = Rig.new()
-  expect rig.screen().contains("Ready: 2") and rig.on_table() == assorted[0]
-  expect rig.press("t").contains("(100")
-  _ = rig.press("t")
-  rig.wait_for("Your turn")
-  expect rig.press("\t \t n").contains("Abandon this match?")
-  _ = rig.press(escape)
-  expect on_disk() == Library { seen: [assorted[0].rules], ready: as_ready(assorted[1..3]) }
-
-  expect rig.press("ny").contains("Ready: 1") and rig.on_table() == assorted[1]
-  expect on_disk().seen == [assorted[0].rules, assorted[1].rules]
-}
-
-test "a rematch, a favorite, a save and a delete use up no ready game" {
-  var rig = playing(race)
-  stock(assorted[..3])
-  expect rig.press("s\rrf\rsSecond\rf{down}xy{escape}").contains("Ready: 3")
-  expect saved_names() == ["Test Game"] and on_disk().ready == as_ready(assorted[..3])
-  _ = rig.press("n")
-  expect rig.on_table() == assorted[0]
-}
-
-test "the inventing screen takes up the work that was done behind the match" {
-  set_time_limit(120s)
-
-  // A round of one game rejects every candidate.
-  var rig = playing(race, effort: trial.Effort { ..brief, quick_games: 1 })
-  before = rig.press("s\r\t ")
-  while rig.state.inventor?.rejections.size != 6 { rig.state.work() }
-  inventing = rig.press("n")
-  expect inventing.contains("Candidate 7 is playing itself")
-    and inventing.contains("Rejected so far")
-  expect rig.press(escape) == before
-  expect rig.press("rn") == inventing
-  expect rig.press("f\rn") == inventing
-}
-
-test "on a full disk, the library's ready games wait for a later run and others are offered" {
-  set_time_limit(120s)
-  stock(assorted[..3])
-  room = Fs.free_bytes
-  Fs.free_bytes = 0
-  var rig = Rig.new(effort: hasty)
-  expect rig.screen().contains("Inventing")
-  rig.wait_for("Can't note")
-  first = rig.on_table()
-  expect rig.screen().contains("Ready: 0") and not assorted.has(first)
-
-  rig.wait_for("Ready: 1")
-  expect rig.press("n").contains("Can't note")
-  expect rig.on_table() != first and not assorted.has(rig.on_table())
-
-  Fs.free_bytes = room
-  expect Rig.new().on_table() == assorted[0]
-}
-
-test "a seed gives the same games, however long they're played" {
-  set_time_limit(480s)
-  runs = [false, true].map(lingers => {
-    io.remove("games/library.json")
-    var rig = Rig.new(effort: hasty, seed: 4), games = List<report.Game>()
-    loop {
-      rig.wait_for("Ready:")
-      games.push(rig.on_table())
-      if games.size == 5 { return games }
-      if lingers {
-        rig.wait_for("Your turn")
-        _ = rig.press("\t \t ry")
-        rig.wait_for("Ready: 3")
-      }
-
-      _ = rig.press("n")
-    }
-  })
-
-  expect runs[0] == runs[1]
 }
 
 // Three queens a side, which leave holes behind them.
@@ -491,12 +289,6 @@ test "v is in the row of keys, which still takes one line of an 80 by 24 screen"
   var rig = playing(race)
   expect rig.screen().lines()[23].trim_end()
     == "n new game  r rematch  v rotate  d level  t trial  s save  f favorites  q quit"
-}
-
-test "a ready game that's a sure win is dropped, whatever its results say" {
-  stock([game_of(samples.open_links), assorted[0]])
-  expect Rig.new().on_table() == assorted[0]
-  expect on_disk() == Library { seen: [assorted[0].rules] }
 }
 
 test "the rules stay scrolled within a match, and every match opens them at their start" {

@@ -1,20 +1,15 @@
 // The keys that play a match. The other tests of the screens are in screens/, by subject.
 import random
 import system { FakeDisk }
-import ./app
 import ./board
-import ./commentary
 import ./contest { Contest }
 import ./grid
 import ./position
-import ./recipes { Theme }
+import ./recipes
 import ./rules { Rules }
-import ./samples { assorted, game_of, hasty, isolation, race, saved_names, stock }
-import ./wording
-import ./screens/rig { Rig, down, escape, page_down, page_up, playing, shift_tab, up }
-import ./screens/screen_text {
-  board_lines, cursor_on, first_line_of_rules, labels, marks_on, panes, squeezed,
-}
+import ./samples { assorted, hasty, race, stock }
+import ./screens/rig { Rig, escape, playing }
+import ./screens/screen_text { marks_on }
 
 with Fs, Disk, FileInfo, FileControl = FakeDisk.new()
 
@@ -69,276 +64,6 @@ test "no keys break the screen, at any size" (choices: List<u8>, seed: u64, colu
   }
 
   expect rig.state.sitting is not none
-}
-
-test "every word of the rules is on an 80 by 24 screen" {
-  set_time_limit(120s)
-  is_turned = each(false, true)
-  var rng = random.new(1)
-  for index in 0..800 {
-    game = recipes.propose(Theme.all[index % Theme.all.size], edit rng)
-    words = squeezed(wording.describe(game, is_turned).map(part => "{part.topic}:{part.text}"))
-    var rig = playing(game)
-    expect squeezed(panes(rig.press(if is_turned { "v" } else { "" })).right).contains(words)
-  }
-}
-
-test "the whole board and every number stay on an 80 by 24 screen, all through a match" {
-  set_time_limit(120s)
-  var rng = random.new(2)
-  for index in 0..300 {
-    var rig = playing(recipes.propose(Theme.all[index % Theme.all.size], edit rng))
-    loop {
-      left = squeezed(panes(rig.screen()).left)
-      edit current = rig.state.sitting else panic("there's a match")
-      edit bout = current.bout
-      now = bout.now()
-      expect left.contains("┘abcd") and left.contains("Movesplayed:{now.moves_played()}")
-      expect left.contains("(you){commentary.standing(now, :gold)}○".replace(" ", ""))
-      expect left.contains("(CPU){commentary.standing(now, :blue)}Moves".replace(" ", ""))
-      if now.is_over() { break }
-
-      bout.think(:novice)
-      bout.play_reply()
-      bout.jump_cursor()
-      if bout.is_players_turn() { bout.choose() }
-    }
-  }
-}
-
-test "a side's numbers aren't cut off under a tall board" {
-  game = Rules {
-    board: board.Board { width: 7, height: 7 },
-    turn: :place_then_move(6, rules.Movement { gait: :rook }),
-    goal: :line(4),
-    move_limit: 60,
-    count: :largest_group,
-  }
-
-  var rig = playing(game)
-  expect not rig.screen().contains("…")
-}
-
-test "on a small screen, the rules scroll" {
-  var rig = playing(race, (60, 18))
-  expect not rig.screen().contains("draw.")
-  expect rig.press("{page_down}{page_down}").contains("draw.")
-}
-
-test "on a small screen, a favorite's rules scroll too" {
-  var rig = playing(race, (60, 18))
-  expect not rig.press("s\rsb\rf").contains("draw.")
-  expect rig.press("{page_down}{page_down}").contains("draw.")
-  expect rig.press(down).contains("Play: Gold")
-}
-
-test "paging down reaches the end of any rules, wherever they're shown" (seed: u64, size: u8) {
-  var rng = random.new(seed)
-  game = samples.any_rules(edit rng)
-  var rig = playing(game, (50 + size % 16 * 2, 14 + size / 16))
-  _ = rig.press(each("", "s\rf"))
-  ending = wording.describe(game).last()?.text.words().last() else panic("there are no rules")
-  expect rig.press(page_down.repeat(20)).contains(" {ending}")
-  expect rig.press(page_up.repeat(20)).contains("Play: Gold")
-}
-
-// Three queens a side, which leave holes behind them.
-const queens = Rules {
-  board: board.Board { width: 5, height: 5, shape: :no_corners, setup: :home_rows },
-  turn: :move(rules.Movement { gait: :queen, crumbles: true }),
-}
-
-test "v turns the board, and the cursor keeps its square and follows the screen" {
-  var rig = playing(isolation)
-  before = rig.screen()
-  expect labels(before) == "654321 abcde" and cursor_on(before) == "c4"
-  turned = rig.press("v")
-  expect labels(turned) == "123456 edcba" and cursor_on(turned) == "c4"
-  expect cursor_on(rig.press(up)) == "c3"
-  expect cursor_on(rig.press("h")) == "d3" and rig.screen().contains("Space plays d3")
-  expect cursor_on(rig.press(up.repeat(5))) == "d1"
-}
-
-test "on a turned board, Tab goes from left to right and then down the screen" {
-  var rig = playing(isolation)
-  expect cursor_on(rig.press("v{shift_tab}")) == "d4"
-  for next in ["c4", "b4", "a4", "e5"] { expect cursor_on(rig.press("\t")) == next }
-  expect cursor_on(rig.press("jllll")) == "a6"
-  expect cursor_on(rig.press("\t")) == "e1"
-}
-
-// A match in which the player is Blue, and the computer happened to open with this move.
-fn opened_with(game: Rules, opening: Str) -> Contest {
-  for seed in 0..1000 {
-    var bout = Contest.new(game_of(game), :blue, u64(seed))
-    bout.think(:novice)
-    bout.play_reply()
-    if bout.now().last_move == samples.move(opening) { return bout }
-  }
-
-  panic("it never opened with {opening}")
-}
-
-test "the board turns with a piece in hand, and stays turned through a move and a take-back" {
-  var rig = playing(queens)
-  rig.state.sitting = app.Sitting { name: "B", bout: opened_with(queens, "b1-b3") }
-  holding = rig.press("kkl ")
-  expect board_lines(holding) == [
-    "5│░░░│○│○│[○]│░░░│",
-    "4│││+│+│+│",
-    "3││(●)││+││",
-    "2││││+││",
-    "1│░░░│░░░│●│●│░░░│",
-    "abcde",
-  ]
-
-  turned = rig.press("v")
-  expect board_lines(turned) == [
-    "1│░░░│●│●│░░░│░░░│",
-    "2││+││││",
-    "3││+││(●)││",
-    "4│+│+│+│││",
-    "5│░░░│[○]│○│○│░░░│",
-    "edcba",
-  ]
-
-  expect turned.contains("Gold played b1-b3")
-  expect rig.press("v") == holding
-  expect rig.press("v{up}{up} ").contains("Blue played d5-d3")
-  rig.wait_for("Gold played")
-  expect board_lines(rig.press("u"))[4..] == ["5│░░░│○│○│○│░░░│", "edcba"]
-}
-
-// Plays Gold at Strong to the end, always making the first legal move.
-fn match_at_strong(turns_while_waiting: Bool) -> Rig {
-  var rig = playing(queens)
-  expect rig.press("d").contains("Level: Strong")
-  while not rig.bout().now().is_over() {
-    if rig.bout().is_players_turn() {
-      move = rig.bout().now().legal_moves()[0]
-      for square in [move.from, move.to] {
-        while rig.bout().cursor != square { _ = rig.press("\t") }
-        _ = rig.press(" ")
-      }
-    } else if turns_while_waiting {
-      before = labels(rig.screen())
-      expect labels(rig.press("v")) != before
-    }
-
-    rig.pass_time()
-  }
-
-  rig
-}
-
-test "turning the board while the computer thinks changes no reply, and it still turns at the end" {
-  set_time_limit(120s)
-  plain = match_at_strong(false)
-  var turning = match_at_strong(true)
-  expect turning.bout().course == plain.bout().course
-  expect Set.of([labels(turning.screen()), labels(turning.press("v"))])
-    == Set.of(["54321 abcde", "12345 edcba"])
-}
-
-test "the board stays turned through dialogs and the inventing screen, but no match begins turned" {
-  (unturned, turned) = ("54321 abcde", "12345 edcba")
-  var rig = playing(queens)
-  expect labels(rig.press("vsvivid\r")) == turned and saved_names() == ["vivid"]
-  for keys in ["tv{escape}", "fv{escape}", "sv{escape}", "nv{escape}"] {
-    expect labels(rig.press(keys)) == turned
-  }
-
-  expect rig.press("\t \t qv").contains("Abandon this match?")
-  expect labels(rig.press("{escape}u")) == turned
-
-  expect labels(rig.press("r")) == unturned
-  expect labels(rig.press("v")) == turned
-  expect labels(rig.press("f\r")) == unturned
-  stock(assorted[..1])
-  expect labels(rig.press("vn")) == "654321 abcde" and rig.on_table() == assorted[0]
-}
-
-test "the inventing screen's board never turns" {
-  var rig = playing(queens)
-  _ = rig.press("vn")
-  rig.wait_for("┘")
-  inventing = rig.screen()
-  expect inventing.contains("Inventing") and labels(inventing).contains("4321 abcd")
-  expect rig.press("v") == inventing
-}
-
-test "a turned board stays turned at every size" {
-  var rig = playing(isolation)
-  _ = rig.press("vkkl")
-  for size in [(80, 24), (140, 45), (60, 18)] {
-    rig.session.resize(size)
-    screen = rig.screen()
-    expect labels(screen) == "123456 edcba" and cursor_on(screen) == "b2"
-    expect screen.contains("┌───────┬") == (size.0 == 140)
-  }
-}
-
-test "the rules beside a turned board give directions as they look, but a favorite's don't turn" {
-  var rig = playing(race, (140, 45))
-  turned = squeezed(panes(rig.press("s\rv")).right)
-  expect turned.contains("(Golddown,Blueup)") and turned.contains("thebottomforGold,thetopforBlue")
-  expect rig.press("f").contains("Gold up")
-}
-
-test "v is in the row of keys, which still takes one line of an 80 by 24 screen" {
-  var rig = playing(race)
-  expect rig.screen().lines()[23].trim_end()
-    == "n new game  r rematch  v rotate  d level  t trial  s save  f favorites  q quit"
-}
-
-test "the rules stay scrolled within a match, and every match opens them at their start" {
-  next_match = each("n", "r", "f\r")
-  var rig = playing(race, (60, 18))
-  stock(assorted[..1])
-  scrolled = first_line_of_rules(rig.press("s\r{page_down}{page_down}"))
-  expect not scrolled.contains("Play:")
-  for keys in ["v", "v", "t{escape}", "f{escape}", "\t \t ", "u"] {
-    expect not first_line_of_rules(rig.press(keys)).contains("Play:")
-  }
-
-  expect first_line_of_rules(rig.screen()) == scrolled
-  expect first_line_of_rules(rig.press(next_match)).starts_with("Play: Gold starts.")
-}
-
-type Reading =
-  | page_down
-  | page_up
-  | open_dialog
-  | move_and_undo
-  | call_off_game
-  | rematch
-  | favorite
-
-test "only paging moves the rules, until a match opens them afresh" (
-  steps: List<Reading>,
-  seed: u64,
-) {
-  set_time_limit(120s)
-  var rng = random.new(seed)
-  var rig = playing(recipes.propose(recipes.pick(edit rng, Theme.all), edit rng), (60, 18))
-  start = first_line_of_rules(rig.press("s\r"))
-  var expected = start
-  expect start.starts_with("Play: Gold starts.")
-  for step in [Reading.page_down] + steps.first_items(12) {
-    shown = first_line_of_rules(rig.press(match step {
-      :page_down => page_down
-      :page_up => page_up
-      :open_dialog => "{recipes.pick(edit rng, ["t", "f", "s"])}{page_down}{escape}"
-      :move_and_undo => "\t \t uv{escape}v"
-      :call_off_game => "n{page_down}{escape}"
-      :rematch => "r"
-      :favorite => "f\r"
-    }))
-
-    if step is :page_down | :page_up { expected = shown }
-    if step is :rematch | :favorite { expected = start }
-    expect shown == expected
-  }
 }
 
 // The line that tells of the last move.

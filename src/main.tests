@@ -42,13 +42,28 @@ test "it says so if there's no terminal" {
   expect main() == 1 and Log.lines.any(line => line.contains("can't use the terminal"))
 }
 
-test "a start with no terminal uses up no ready game" {
-  run_as_written()
+// Makes a library with three ready games, and returns the text of its file.
+fn stock_data_folder() -> Text {
   stocked = json.encode(Library { ready: samples.as_ready(samples.assorted[..3]) })
   io.make_private_folders("/data/novelty")
   io.save("/data/novelty/library.json", stocked)
+  stocked
+}
+
+test "a start with no terminal uses up no ready game" {
+  run_as_written()
+  stocked = stock_data_folder()
   Terminal.attached = false
   expect main() == 1 and io.read_text("/data/novelty/library.json") == stocked
+}
+
+test "a wrong command line is refused, and uses up no ready game" {
+  run_as_written()
+  (line, complaint) = each(("abc", "SEED has to be an integer"), ("1 2", "too many arguments"))
+  stocked = stock_data_folder()
+  Env.arguments = line.words().map(word => "{word}")
+  expect main() == 2 and Log.lines.any(logged => logged.contains(complaint))
+  expect io.read_text("/data/novelty/library.json") == stocked
 }
 
 test "it won't start with a library that it can't read, and leaves that alone" {

@@ -1,8 +1,9 @@
 // The keys that play a match. The other tests of the screens are in screens/, by subject.
 import random
 import system { FakeDisk }
+import ./rules { Rules }
 import ./samples { hasty, race }
-import ./screens/rig { playing }
+import ./screens/rig { backspace, playing }
 
 with Fs, Disk, FileInfo, FileControl = FakeDisk.new()
 
@@ -14,6 +15,15 @@ test "keys pick a piece, show its moves, play one and take it back" {
   expect rig.press("\r").contains("Gold played a2-a3.")
   rig.wait_for("Blue played")
   expect rig.press("uj") == opening
+}
+
+test "Backspace takes a move back with its reply, and then has none to take back" {
+  var rig = playing(samples.open_links)
+  opening = rig.screen()
+  expect rig.press(" ").contains("Gold played d4.")
+  rig.wait_for("Blue played")
+  expect rig.press(backspace) == opening
+  expect rig.press(backspace).contains("You have no move to take back.")
 }
 
 test "keys work while the computer thinks" {
@@ -30,6 +40,29 @@ test "a rematch swaps the sides" {
   expect swapped.contains("You are Blue.")
   expect swapped.contains("Gold (CPU)") and swapped.contains("Blue (you)")
   rig.wait_for("Gold played")
+}
+
+test "a match that fills the board evenly ends by its tie rule, and takes no more moves" {
+  (tie, ending) = each(
+    (rules.Tie.draw, "It's a draw. Neither side can move, at 8 to 8."),
+    (:blue_wins, "The computer wins. Neither side can move, at 8 to 8, and Blue wins ties."),
+  )
+
+  var rig = playing(Rules {
+    board: samples.small_board,
+    turn: :place(:anywhere),
+    stuck: :skips,
+    count: :pieces,
+    tie,
+  })
+
+  for pairs in 1..=8 {
+    _ = rig.press("\t ")
+    rig.wait_for("Moves played: {2 * pairs}")
+  }
+
+  expect rig.screen().contains(ending)
+  expect rig.press(" ").contains("This match is over.")
 }
 
 test "no keys break the screen, at any size" (choices: List<u8>, seed: u64, columns: u8, rows: u8) {

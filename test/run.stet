@@ -1,8 +1,11 @@
 // Types into the built program, PROGRAM, on a terminal of its own. It waits for a game to be
 // invented at full effort, plays it to the end at the top level, saves it and finds it in a second
 // run. It also has a game invented behind a match, for the next run. The screen is never allowed to
-// stand still for long.
+// stand still for long. Links are tried here too, since only the built program has its limits on
+// which files it may reach.
 import exec
+import file_details
+import io
 import settings
 import tasks
 import extra/tui
@@ -16,6 +19,9 @@ const reply_pause = 400ms
 // Starting and ending the process are up to the machine, and no part of inventing or thinking.
 const time_to_start_or_end = 5s
 
+// A library with two ready games. The older is a game of hunting, and the other of restraint.
+const two_ready: [u8] = embed "two_ready.json"
+
 type Run { child: exec.Child, screen: tui.Pane }
 
 fn start(seed: Int, folder: Setting) -> Run {
@@ -23,6 +29,7 @@ fn start(seed: Int, folder: Setting) -> Run {
   options = exec.Start {
     input: :terminal,
     output: :terminal,
+    error: :terminal,
     rows: 24,
     columns: 80,
     settings: [exec.EnvVar { name: "XDG_DATA_HOME", value: folder }],
@@ -105,10 +112,13 @@ fn Run.type_while_inventing(edit self) {
 
 fn Run.quit(edit self) {
   @type_keys("q")
+  @wait_for_exit(0)
+}
 
+fn Run.wait_for_exit(self, code: Int) {
   // Read to the end, since it can't end while the terminal's buffer is full.
   while @next_output(time_to_start_or_end) is not none {}
-  if not exec.wait_for_end(@child) is :exited(0) { panic("it didn't end cleanly") }
+  if exec.wait_for_end(@child) != :exited(code) { panic("it didn't exit with {code}") }
 }
 
 fn play_and_save() {
@@ -160,7 +170,37 @@ fn invent_ahead() {
   second.quit()
 }
 
+fn use_linked_folder() {
+  io.make_private_folders("synced")
+  io.save("synced/library.json", two_ready)
+  io.make_folders("linked_folder")
+  file_details.make_symlink("../synced", "linked_folder/novelty")
+
+  var run = start(1, "linked_folder")
+  run.press("", "a game of hunting")
+  run.press("", "This game is new.")
+  run.press("sKeeper\r", "Saved as Keeper.")
+  run.quit()
+  if not io.read_text("synced/library.json").contains("Keeper") { panic("the save went elsewhere") }
+}
+
+fn refuse_linked_file() {
+  io.save("elsewhere.json", two_ready)
+  io.make_private_folders("linked_file/novelty")
+  file_details.make_symlink("../../elsewhere.json", "linked_file/novelty/library.json")
+
+  var run = start(1, "linked_file")
+  run.press("", "can't read your saved games")
+  run.wait_for_exit(1)
+  is_unchanged = io.read("elsewhere.json") == two_ready
+    and io.list_names("linked_file/novelty") == ["library.json"]
+    and file_details.link_target("linked_file/novelty/library.json") == "../../elsewhere.json".bytes
+  if not is_unchanged { panic("a library that was refused has changed") }
+}
+
 fn main() {
+  use_linked_folder()
+  refuse_linked_file()
   play_and_save()
   invent_ahead()
 }

@@ -94,6 +94,19 @@ test "a delete takes the selected favorite, and no other" {
   expect saved_names() == [left]
 }
 
+test "a delete that fails says why, and the favorite can still be played" {
+  kept = Favorite { name: "Span", game: game_of(samples.open_links) }
+  put_on_disk(Library { favorites: [kept] })
+  before = io.read("games/library.json")
+  var rig = Rig.new()
+  Fs.free_bytes = 0
+  refused = rig.press("fxy")
+  expect refused.contains(`Not deleted: "games/library.json": the disk is full.`)
+  expect refused.contains("Span") and not refused.contains("Delete Span for good?")
+  expect io.read("games/library.json") == before
+  expect rig.press("\r").starts_with("Span · ") and rig.on_table() == kept.game
+}
+
 test "older favorites still play, and keep their own results when the library is rewritten" {
   io.make_private_folders("games")
   io.save("games/library.json", older_library)

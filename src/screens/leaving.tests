@@ -1,7 +1,9 @@
 // "Abandon this match?", which is asked before a match is given up.
 import system { FakeDisk }
+import ../library { Favorite }
 import ../rules { Rules }
-import ../samples { game_of, race, three_in_a_row }
+import ../samples { game_of, hasty, isolation, put_on_disk, race, saved_names, three_in_a_row }
+import ../shelf { Shelf }
 import ./rig { Rig, down, escape, page_down, playing, playing_with_favorites }
 import ./screen_text { labels }
 
@@ -50,6 +52,17 @@ test "one stray key doesn't end a match" {
   expect not rig.press("{key}y").contains("Gold played") or rig.session.has_quit()
 }
 
+test "the computer plays on behind the question" {
+  var rig = playing(samples.open_links)
+  expect rig.press(" n").contains("Abandon this match?") and rig.bout().is_computers_turn()
+  while rig.bout().is_computers_turn() { rig.pass_time() }
+  expect rig.screen().contains("Abandon this match?")
+
+  resumed = rig.press(escape)
+  expect resumed.contains("Moves played: 2") and resumed.contains("Your turn")
+  expect not resumed.contains("Abandon this match?")
+}
+
 test "choosing a favorite in mid-match asks first" {
   refusal = each(escape, "n")
   var rig = playing_with_favorites(samples.open_links)
@@ -64,6 +77,23 @@ test "choosing a favorite in mid-match asks first" {
   started = rig.press("y")
   expect rig.on_table() == game_of(three_in_a_row) and rig.state.dialog is none
   expect started.starts_with("b · ") and labels(started) == "4321 abcd"
+}
+
+test "a yes starts the favorite that was chosen, even if another copy has deleted an earlier one" {
+  set_time_limit(120s)
+  favorites: List<Favorite> = [
+    Favorite { name: "first", game: game_of(race) },
+    Favorite { name: "second", game: game_of(three_in_a_row) },
+    Favorite { name: "third", game: game_of(isolation) },
+  ]
+
+  put_on_disk(library.Library { favorites })
+  var rig = playing(samples.open_links, effort: hasty), other = Shelf.open("games", hasty)
+  expect rig.press(" f{down}\r").contains("Abandon this match?") and rig.state.ready_count() == 0
+  other.change(:delete(favorites[0]))
+  rig.wait_for("Ready: 1")
+  expect saved_names() == ["second", "third"]
+  expect rig.press("y").starts_with("second · ") and rig.on_table() == favorites[1].game
 }
 
 test "a favorite starts without asking when there's no match to lose" {

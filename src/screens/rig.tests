@@ -11,6 +11,7 @@ import ../view
 
 // What a terminal sends for these keys. Tab is "\t", and Enter is "\r".
 pub const escape = "\x1b"
+pub const backspace = "\x7f"
 pub const up = "\x1b[A"
 pub const down = "\x1b[B"
 pub const shift_tab = "\x1b[Z"

@@ -13,6 +13,11 @@ pub data Favorite { name: Text, game: Game } where not name.is_blank(), "a name 
 // only this game, and don't make the whole file unreadable.
 pub data Ready { rules: Rules, report: Report }
 
+pub fn Ready.of(game: Game) -> Ready { Ready { rules: game.rules, report: game.report } }
+
+// Only for one that `Library.weed` has kept, since a Game must have results.
+pub fn Ready.game(self) -> Game { Game { rules: @rules, report: @report } }
+
 pub data Library {
   favorites: List<Favorite> = [],
   seen: List<Rules> = [],

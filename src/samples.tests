@@ -193,7 +193,7 @@ pub const assorted: List<report.Game> = List.filled_by(6, index => {
 })
 
 pub fn as_ready(games: [report.Game]) -> List<library.Ready> {
-  games.map(game => library.Ready { rules: game.rules, report: game.report })
+  games.map(game => library.Ready.of(game))
 }
 
 pub fn put_on_disk(contents: library.Library) {

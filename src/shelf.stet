@@ -82,12 +82,11 @@ pub fn Shelf.ready(self) -> List<Game> {
   claim result.size <= 3
   claim every game in result {
     @contents.never_gave(game.rules)
-      and (trial.passed_whole_trial(game, @effort)
-        or @contents.ready.has(Ready { rules: game.rules, report: game.report }))
+      and (trial.passed_whole_trial(game, @effort) or @contents.ready.has(Ready.of(game)))
       and trial.passed_on_paper(game.rules, game.report, @effort)
   }
 
-  var games = @contents.ready.map(game => Game { rules: game.rules, report: game.report })
+  var games = @contents.ready.map(entry => entry.game())
 
   // The next run would offer these again.
   if @is_unwritable { games.clear() }
@@ -155,7 +154,7 @@ fn Shelf.after(self, change: Change) -> Library {
         result.favorites.has(kept) or change == :delete(kept)
       })
       and every game in result.ready {
-        @contents.ready.has(game) or any find in @finds { entry_for(find) == game }
+        @contents.ready.has(game) or any find in @finds { Ready.of(find.game) == game }
       }
   }
 
@@ -170,19 +169,17 @@ fn Shelf.after(self, change: Change) -> Library {
 
   var latest = copy @contents
   latest.apply(change)
-  latest.ready += @finds.map(find => entry_for(find))
+  latest.ready += @finds.map(find => Ready.of(find.game))
   latest.weed(@effort)
   latest
 }
 
-fn entry_for(find: Find) -> Ready { Ready { rules: find.game.rules, report: find.game.report } }
-
 // A write can fail after it has replaced the file. Any run may then take the ready games in it, so
 // this one mustn't offer them from memory. If there's no telling, they're taken to be there.
 fn Shelf.drop_finds_that_landed(edit self, attempt: Library) {
-  if not @finds.any(find => attempt.ready.has(entry_for(find))) { return }
+  if not @finds.any(find => attempt.ready.has(Ready.of(find.game))) { return }
   found = @read() catch _ { copy attempt }
-  @finds.retain(find => not (attempt.ready.has(entry_for(find)) and found.has(find.game.rules)))
+  @finds.retain(find => not (attempt.ready.has(Ready.of(find.game)) and found.has(find.game.rules)))
 }
 
 // Counts a game as seen, and has it written with the next change that the disk takes.

@@ -6,15 +6,12 @@ import unicode
 import ./board { Side }
 import ./contest { Contest, Level }
 import ./inventor { Find, Inventor }
-import ./library { AlreadySeen, Change, Favorite, max_ready }
+import ./library { AlreadySeen, Favorite, max_ready }
 import ./recipes
 import ./report { Game }
 import ./rules { Rules }
 import ./shelf { Shelf }
 import ./trial { Effort }
-
-// How long a game waits for another copy's save, over several slices, before it goes unwritten.
-const longest_wait = 1s
 
 pub data Sitting { name: Text, bout: Contest }
 
@@ -34,6 +31,12 @@ pub type Dialog = trial_results | confirm(Departure) | naming(Naming) | favorite
 
 type Job = fetch | think | invent_ahead
 
+// What came of offering a ready game.
+type Offer =
+  | seated
+  | library_busy  // it's still ready, and a later slice offers it again
+  | unavailable   // it has been given or is held back, so it's no longer among the ready ones
+
 pub type App {
   pub level: Level = :casual,
   pub sitting: Sitting? = none,
@@ -43,7 +46,6 @@ pub type App {
   pub notice: Text = "",
   shelf: Shelf,
   listed: List<Favorite> = [],  // the favorites on show, which inventing ahead mustn't reorder
-  waited: Duration = 0s,
   rng: Rng,
   seeds: Rng,  // only for inventors, so that playing doesn't change which games are found
 }
@@ -66,12 +68,13 @@ pub fn App.ready_count(self) -> Size { @shelf.ready().size }
 // Offers the oldest ready game, or else starts to wait for one.
 pub fn App.ask_for_game(edit self) {
   @wants_game = true
-  @waited = 0s
-  @shelf.try_again()
+  @shelf.forget_failed_writes()
   @look_at_library()
 
-  // A game that can't be had leaves the ready ones, so the next is tried.
-  while @wants_game and @waited == 0s and @shelf.ready().first() is some(game) { @offer(game) }
+  while @shelf.ready().first() is some(game) {
+    if @offer(game) is not :unavailable { break }
+  }
+
   if @wants_game and @ready_count() == 0 { @start_inventing() }
 }
 
@@ -140,25 +143,16 @@ pub fn App.work(edit self) {
 
 fn App.fetch(edit self) {
   if @ready_count() == 0 and @invent() { @look_at_library() }
-  if @shelf.ready().first() is some(game) { @offer(game) }
+  if @shelf.ready().first() is some(game) { _ = @offer(game) }
 }
 
 fn App.invent_ahead(edit self) {
-  claim identical(self, App {
-    ..old self,
-    shelf: @shelf,
-    inventor: @inventor,
-    seeds: @seeds,
-    waited: @waited,
-  })
+  claim identical(self, App { ..old self, shelf: @shelf, inventor: @inventor, seeds: @seeds })
 
   if not @shelf.needs_catching_up() and not @invent() { return }
 
   // A game that isn't written is still ready, and the warning comes when it's offered.
-  @shelf.change(:catch_up) catch e {
-    if e is io.Error { reason: :busy, .. } and @keeps_waiting(:catch_up) { return }
-    @shelf.give_up()
-  }
+  _ = @shelf.change_in_slice(:catch_up) catch _ {}
 }
 
 // Does one slice of inventing, and returns whether that found a game.
@@ -168,14 +162,6 @@ fn App.invent(edit self) -> Bool {
   game = busy.advance() else return false
   @shelf.add(Find { game, may_repeat_theme: busy.has_given_up_theme() })
   @inventor = none
-  @waited = 0s
-  true
-}
-
-// Counts a wait for another copy's save, and returns whether a later slice should try again.
-fn App.keeps_waiting(edit self, change: Change) -> Bool {
-  if @waited >= longest_wait { return false }
-  @waited += shelf.patience(change)
   true
 }
 
@@ -188,7 +174,7 @@ pub spec fn App.has_read_back(self, game: Game) -> Bool {
 }
 
 // Puts a ready game on the table. Only one copy can note it as seen, and that one gets it.
-fn App.offer(edit self, game: Game) {
+fn App.offer(edit self, game: Game) -> Offer {
   claim @counts_as_seen(game.rules) or @sitting == old @sitting
   claim before App.sit_down(_, _, seated) {
     seated == game
@@ -197,20 +183,21 @@ fn App.offer(edit self, game: Game) {
   }
 
   var notice = "This game is new. Press t to see how it was tested."
-  note = Change.remember(game.rules)
-  @shelf.change(note) catch e {
-    if e is AlreadySeen(_) { return }
-    if e is io.Error { reason: :busy, .. } and @keeps_waiting(note) { return }
-
+  {
+    if @shelf.change_in_slice(:remember(game.rules)) is :busy { return :library_busy }
+  } catch e {
     // Only a game that no other run can take may be played without being noted.
-    @shelf.give_up()
-    if not @shelf.finds.any(find => find.game == game) { return }
+    if e is AlreadySeen(_) or not @shelf.finds.any(find => find.game == game) {
+      return :unavailable
+    }
+
     @shelf.remember_later(game.rules)
     notice = "Can't note that you've seen this game: {e}"
   }
 
   @sit_down(recipes.suggest_name(recipes.theme_of(game.rules), edit @rng), game)
   @notice = notice
+  :seated
 }
 
 // Starts a match, on a side that's chosen by lot.

@@ -9,11 +9,14 @@ import ./trial { Effort }
 
 // How long a change waits for another copy's, which may have stalled. Those that are made between
 // two frames give up sooner, and are tried again. Behind a match, the cursor is waiting too.
-pub table patience(change: Change) -> Duration {
+table patience(change: Change) -> Duration {
   :save(_) or :delete(_) => 1s
   :remember(_)           => 100ms
   :catch_up              => 25ms
 }
+
+// How long a game waits for another copy's save, over several slices, before it goes unwritten.
+const longest_wait = 1s
 
 pub type Shelf {
   folder: Path,
@@ -21,7 +24,8 @@ pub type Shelf {
   pub readonly contents: Library,       // the file as it was last read or written, and `unwritten`
   unwritten: List<Rules> = [],          // games that were given, but that the disk refused to note
   pub readonly finds: List<Find> = [],  // games that are ready, but aren't in the file
-  is_unwritable: Bool = false,
+  is_unwritable: Bool = false,          // from a write that fails until one that works
+  waited: Duration = 0s,                // how much of `longest_wait` is used up
 }
   claim every game in @unwritten { @contents.seen.has(game) }
   claim @contents.is_fit(@effort)
@@ -104,13 +108,39 @@ pub fn Shelf.add(edit self, find: Find) {
   proved require trial.passed_whole_trial(find.game, @effort)
 
   @finds = still_fresh(@finds + [find], @contents)
+  @waited = 0s
 }
 
 pub fn Shelf.needs_catching_up(self) -> Bool { not @finds.is_empty() and not @is_unwritable }
 
-// The file's ready games are held back from `give_up` until `try_again`, or a write that works.
-pub fn Shelf.give_up(edit self) { @is_unwritable = true }
-pub fn Shelf.try_again(edit self) { @is_unwritable = false }
+// Counts the library as writable, with the whole wait for another copy, until a write shows
+// otherwise. So the ready games in the file are no longer held back.
+pub fn Shelf.forget_failed_writes(edit self) {
+  @is_unwritable = false
+  @waited = 0s
+}
+
+// `busy` means that another copy is saving, and that a later slice should try again.
+pub type Progress = done | busy
+
+// Makes a change between two frames. If another copy keeps it waiting for too long, it fails, and
+// the library counts as unwritable.
+pub fn Shelf.change_in_slice(edit self, change: Change) -> Progress {
+  @change(change) catch io.Error(problem) {
+    if problem.reason is :busy {
+      if @waited < longest_wait {
+        @waited += patience(change)
+        return :busy
+      }
+
+      @is_unwritable = true
+    }
+
+    fail problem
+  }
+
+  :done
+}
 
 // Makes a change to what the file holds now. A file that can't be understood is left alone.
 pub fn Shelf.change(edit self, change: Change) {
@@ -133,13 +163,16 @@ pub fn Shelf.change(edit self, change: Change) {
       encoded
     })
   } catch e {
-    if e is io.Error(_) | json.Error(_) and e is not io.Error { reason: :busy, .. } { @give_up() }
+    if e is io.Error(_) | json.Error(_) and e is not io.Error { reason: :busy, .. } {
+      @is_unwritable = true
+    }
+
     @drop_finds_that_landed(latest)
     fail e
   }
 
   // Even a full disk lets a file be left as it is, so that doesn't show that it works again.
-  if is_different { @try_again() }
+  if is_different { @is_unwritable = false }
   @finds = if @is_unwritable { still_fresh(@finds, latest) } else { [] }
   @contents = latest
   @unwritten.clear()

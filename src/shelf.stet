@@ -151,18 +151,9 @@ pub fn Shelf.change(edit self, change: Change) {
   claim every find in @finds { (old @finds).has(find) }
   claim before io.update(_, _, wait, _) { wait <= 1s }
 
-  var latest = Library {}, is_different = false
-  {
-    io.make_private_folders(@folder)
-    io.update(file_in(@folder), wait: patience(change), f: saved => {
-      // Even if the change is refused.
-      @adopt(if saved is some(bytes) { json.decode_saved<Library>(bytes) } else { Library {} })
-      latest = @after(change)
-      encoded = json.encode(latest).into_bytes()
-      is_different = saved != encoded[..]
-      encoded
-    })
-  } catch e {
+  var latest = Library {}
+  was_rewritten = @write(change, edit latest) catch e {
+    // A refusal, or another copy's save, says nothing about the disk.
     if e is io.Error(_) | json.Error(_) and e is not io.Error { reason: :busy, .. } {
       @is_unwritable = true
     }
@@ -172,9 +163,34 @@ pub fn Shelf.change(edit self, change: Change) {
   }
 
   // Even a full disk lets a file be left as it is, so that doesn't show that it works again.
-  if is_different { @is_unwritable = false }
-  @finds = if @is_unwritable { still_fresh(@finds, latest) } else { [] }
-  @contents = latest
+  if was_rewritten { @is_unwritable = false }
+  @adopt_written(latest)
+}
+
+// Reads the file and writes it with the change, in one turn, and returns whether its bytes changed.
+// `latest` is set to what's to be written, even if writing it then fails.
+fn Shelf.write(edit self, change: Change, edit latest: Library) -> Bool {
+  var is_different = false
+  io.make_private_folders(@folder)
+  io.update(file_in(@folder), wait: patience(change), f: saved => {
+    // What was read is kept, even if the change is refused.
+    @adopt(if saved is some(bytes) { json.decode_saved<Library>(bytes) } else { Library {} })
+    latest = @after(change)
+    encoded = json.encode(latest).into_bytes()
+    is_different = saved != encoded[..]
+    encoded
+  })
+
+  is_different
+}
+
+// Goes on from what was written. Games that found no room in it are discarded, unless they're
+// standing in for those that are held back.
+fn Shelf.adopt_written(edit self, take written: Library) {
+  proved require written.is_fit(@effort)
+
+  @finds = if @is_unwritable { still_fresh(@finds, written) } else { [] }
+  @contents = written
   @unwritten.clear()
 }
 

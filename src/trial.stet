@@ -22,7 +22,11 @@ pub data Effort {
   max_positions: Size = 30_000_000,
 }
 
-// A slice's size. Each takes some tens of milliseconds on one core.
+// This is a rule, since `report.min_copycat_losses` is out of this many.
+const games_per_copycat = 16
+
+// A slice's size. Each takes some tens of milliseconds on one core. A round may be cut short after
+// any batch of tables, so their number also affects which games a seed gives.
 const tables_at_once = 16
 const playouts_per_slice = 150
 const hunt_steps_per_slice = 400_000
@@ -110,7 +114,7 @@ pub type Trial {
 
   claim if @stage is :hunt { @tables.is_empty() }
 
-  // A copycat has to lose 4 games of each round, so a larger round would make that easier.
+  // A copycat has to lose 4 games of its batch, so a larger batch would make that easier.
   claim @tables.size <= 16 and @report.mirroring.games_each_way <= 16
 
 // What a report shows of a stage that was finished and passed. The limits are README.md's, and are
@@ -162,8 +166,8 @@ pub fn Effort.accepts(self, game: Rules, found: Report) -> Bool {
   is_whole = found.quick.is_at_least(@quick_games, @quick_playouts)
     and found.deep.is_at_least(@deep_games, @deep_playouts)
     and strong.is_at_least(@strong_games, @strong_playouts)
-    and found.mirroring.games >= Copycat.all.size * tables_at_once
-    and found.mirroring.games_each_way == tables_at_once
+    and found.mirroring.games >= Copycat.all.size * games_per_copycat
+    and found.mirroring.games_each_way == games_per_copycat
     and found.mirroring.fewest_losses is not none
     and found.skill.games >= @skill_games
     and found.safe_moves >= @horizon
@@ -202,14 +206,14 @@ pub fn Trial.on_show(self) -> Position {
   @tables.first_where(each => not each.now.is_over())?.now else Position.start(@rules)
 }
 
-// Games that have ended, but won't be counted until the rest of their round has.
+// Games that have ended, but won't be counted until the rest of their batch has.
 pub fn Trial.uncounted_games(self) -> Size { @tables.count(each => each.now.is_over()) }
 
 // How much of a stage has been done, and how much there is to do at most.
 pub fn Trial.progress(self, stage: Stage) -> (Size, Size) {
   match stage {
     :quick_play => (@report.quick.games(), @effort.quick_games)
-    :mirroring => (@report.mirroring.games, Copycat.all.size * tables_at_once)
+    :mirroring => (@report.mirroring.games, Copycat.all.size * games_per_copycat)
     :skill => (@report.skill.games, @effort.skill_games)
     :hunt => (@hunt.positions, @effort.max_positions)
     :deep_play => (@report.deep.games(), @effort.deep_games)
@@ -270,13 +274,13 @@ fn deep_playouts(effort: Effort, quick: Tally) -> u32 {
   u32(Int(effort.deep_playouts) * usual_length * usual_length / (length * length))
 }
 
-// Returns true when a round of games has ended, and been counted. Counting whole rounds keeps the
+// Returns true when a batch of games has ended, and been counted. Counting whole batches keeps the
 // early results from leaning toward short games.
 fn Trial.advance_tables(edit self) -> Bool {
   proved require @stage is not :hunt
   claim if result { @tables.is_empty() }
 
-  if @tables.is_empty() { @start_round() }
+  if @tables.is_empty() { @start_batch() }
   @tables.parallel_each((_, edit each) => each.advance())
   if not @tables.all(each => each.now.is_over()) { return false }
 
@@ -302,11 +306,14 @@ fn Trial.advance_tables(edit self) -> Bool {
   true
 }
 
-fn Trial.start_round(edit self) {
+fn Trial.start_batch(edit self) {
   proved require @stage is not :hunt and @tables.is_empty()
 
   (done, total) = @progress(@stage)
-  for index in done..min(done + tables_at_once, total) {
+
+  // A copycat's games are counted together, so they're one batch.
+  size = if @stage is :mirroring { games_per_copycat } else { tables_at_once }
+  for index in done..min(done + size, total) {
     @tables.push(Table {
       now: Position.start(@rules),
       playouts: match @stage {
@@ -316,7 +323,7 @@ fn Trial.start_round(edit self) {
       },
       pairing: match @stage {
         :skill => :random(Side.all[index % 2])
-        :mirroring => :copying(Copycat.all[index / tables_at_once])
+        :mirroring => :copying(Copycat.all[index / games_per_copycat])
         :quick_play | :deep_play | :strong_play | :hunt => :both_think
       },
       rng: random.new(@rng.next()),

@@ -87,7 +87,7 @@ test "a round's results are those of its own games, each counted once" {
   if stage is :quick_play { trial = Trial.new(avoidance, brief, 1) }
   if stage is :strong_play { trial = trial_from(stage, avoidance) }
 
-  trial.start_round()
+  trial.start_batch()
   for edit game in trial.tables {
     while not game.now.is_over() { game.advance() }
   }
@@ -144,7 +144,7 @@ test flaw_at_strong {
 
 test "both sides of a game at Strong think as long as that level does" {
   var trial = trial_from(:strong_play, fair, Effort {})
-  trial.start_round()
+  trial.start_batch()
   expect trial.tables.size == 16
   for game in trial.tables {
     expect game.playouts == contest.Level.strong.playouts and game.pairing is :both_think

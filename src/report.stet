@@ -17,11 +17,13 @@ pub table Flaw | text: Str {
 // The most that the better side may take of the decided games, and that may be drawn, in percent.
 pub data Limits { lead: u8, draws: u8 }
 
-pub const quick_limits = Limits { lead: 60, draws: 20 }
-
-// For the deeper round and the one at Strong. Those have fewer games, so their results vary more by
-// chance.
-pub const deep_limits = Limits { lead: 66, draws: 25 }
+// The rounds of self-play. The later two have fewer games, so their results vary more by chance.
+// The one at Strong isn't cut short, since a bad first half can still end within the limits.
+pub table Round | limits: Limits                 | may_be_cut_short: Bool {
+  quick         | Limits { lead: 60, draws: 20 } | true
+  deep          | Limits { lead: 66, draws: 25 } | true
+  strong        | Limits { lead: 66, draws: 25 } | false
+}
 
 pub const min_average_moves = 12
 pub const min_copycat_losses = 4
@@ -132,6 +134,14 @@ pub data Report {
   mirroring: Mirroring = Mirroring {},
   safe_moves: u8 = 0,            // neither side can force a win within this many
   positions_searched: Size = 0,  // to show that
+}
+
+pub fn Report.tally(self, round: Round) -> edit Tally? {
+  match round {
+    :quick => @quick
+    :deep => @deep
+    :strong => @strong
+  }
 }
 
 // A game that has passed its trial.

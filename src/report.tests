@@ -3,7 +3,7 @@ import ./samples { played, three_in_a_row }
 const sound = Tally { playouts: 1, gold_wins: 50, blue_wins: 50, moves: 2000, ended_by_goal: 100 }
 
 fn flaw_in_results(gold_wins: u16, blue_wins: u16, draws: u16) -> Flaw? {
-  Tally { ..sound, gold_wins, blue_wins, draws }.flaw(three_in_a_row, quick_limits, 0)
+  Tally { ..sound, gold_wins, blue_wins, draws }.flaw(three_in_a_row, Round.quick.limits, 0)
 }
 
 test flaw_in_results {
@@ -17,7 +17,7 @@ test flaw_in_results {
 }
 
 fn flaw_in_deep_results(gold_wins: u16, blue_wins: u16, draws: u16) -> Flaw? {
-  Tally { ..sound, gold_wins, blue_wins, draws }.flaw(three_in_a_row, deep_limits, 0)
+  Tally { ..sound, gold_wins, blue_wins, draws }.flaw(three_in_a_row, Round.deep.limits, 0)
 }
 
 test flaw_in_deep_results {
@@ -29,15 +29,17 @@ test flaw_in_deep_results {
 }
 
 test "a short game is refused, and so is one whose goal or capture is idle" {
-  expect Tally { ..sound, moves: 1199 }.flaw(three_in_a_row, quick_limits, 0) == :too_short
-  expect Tally { ..sound, ended_by_goal: 49 }.flaw(three_in_a_row, quick_limits, 0) == :idle_rule
-  expect sound.flaw(Rules { ..three_in_a_row, capture: :flipping }, quick_limits, 0) == :idle_rule
+  expect Tally { ..sound, moves: 1199 }.flaw(three_in_a_row, Round.quick.limits, 0) == :too_short
+  expect Tally { ..sound, ended_by_goal: 49 }.flaw(three_in_a_row, Round.quick.limits, 0)
+    == :idle_rule
+  expect sound.flaw(Rules { ..three_in_a_row, capture: :flipping }, Round.quick.limits, 0)
+    == :idle_rule
 }
 
 test "early results get the benefit of the doubt" {
   early = Tally { ..sound, gold_wins: 11, blue_wins: 5 }
-  expect early.flaw(three_in_a_row, quick_limits, 2) is none
-  expect early.flaw(three_in_a_row, quick_limits, 0) == :lopsided
+  expect early.flaw(three_in_a_row, Round.quick.limits, 2) is none
+  expect early.flaw(three_in_a_row, Round.quick.limits, 0) == :lopsided
 }
 
 expect Skill { games: 10, thinker_wins: 8 }.flaw() is none

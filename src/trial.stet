@@ -5,7 +5,7 @@ import ./board { Side }
 import ./copycat { Copycat }
 import ./forced_win { Hunt, can_force_win }
 import ./position { Move, Position }
-import ./report { Flaw, Game, Report, Tally }
+import ./report { Flaw, Game, Report, Round, Tally }
 import ./rules { Rules }
 import ./search { Search }
 
@@ -22,6 +22,15 @@ pub data Effort {
   max_positions: Size = 30_000_000,
 }
 
+// How many games a round has, and the fewest playouts that each side runs for a move.
+fn Effort.size_of(self, round: Round) -> (u8, u16) {
+  match round {
+    :quick => (@quick_games, @quick_playouts)
+    :deep => (@deep_games, @deep_playouts)
+    :strong => (@strong_games, @strong_playouts)
+  }
+}
+
 // This is a rule, since `report.min_copycat_losses` is out of this many.
 const games_per_copycat = 16
 
@@ -33,20 +42,32 @@ const hunt_steps_per_slice = 400_000
 
 const usual_length = 32
 
+// The games that a stage plays.
+pub type Series = self_play(Round) | against_copycats | against_random
+
 // In the order that they're run.
-pub table Stage | title: Str {
-  quick_play    | "Quick self-play"
-  mirroring     | "Against a copycat"
-  skill         | "Against random moves"
-  hunt          | "Search for a forced win"
-  deep_play     | "Deeper self-play"
-  strong_play   | "Self-play at Strong"
+pub table Stage | title: Str                | series: Series? {
+  quick_play    | "Quick self-play"         | :self_play(:quick)
+  mirroring     | "Against a copycat"       | :against_copycats
+  skill         | "Against random moves"    | :against_random
+  hunt          | "Search for a forced win" | none
+  deep_play     | "Deeper self-play"        | :self_play(:deep)
+  strong_play   | "Self-play at Strong"     | :self_play(:strong)
 }
 
 pub type Verdict = passed(Game) | rejected(Flaw)
 
 // Who plays a trial game. One side always thinks, and a copycat does when it can't copy.
 type Pairing = both_think | random(Side) | copying(Copycat)
+
+// Who plays the game that has this place in a series.
+fn Series.pairing(self, index: Size) -> Pairing {
+  match self {
+    :self_play(_) => :both_think
+    :against_copycats => :copying(Copycat.all[index / games_per_copycat])
+    :against_random => :random(Side.all[index % 2])
+  }
+}
 
 // One trial game.
 data Table { now: Position, playouts: Size, pairing: Pairing, search: Search? = none, rng: Rng }
@@ -162,23 +183,21 @@ pub spec fn passed_on_paper(game: Rules, found: Report, effort: Effort) -> Bool 
 pub fn Effort.accepts(self, game: Rules, found: Report) -> Bool {
   claim if result { passed_on_paper(game, found, self) }
 
-  strong = found.strong else return false
-  is_whole = found.quick.is_at_least(@quick_games, @quick_playouts)
-    and found.deep.is_at_least(@deep_games, @deep_playouts)
-    and strong.is_at_least(@strong_games, @strong_playouts)
+  not game.is_easy_to_link()
+    and Round.all.all(round => @accepts_round(round, game, found))
     and found.mirroring.games >= Copycat.all.size * games_per_copycat
     and found.mirroring.games_each_way == games_per_copycat
     and found.mirroring.fewest_losses is not none
-    and found.skill.games >= @skill_games
-    and found.safe_moves >= @horizon
-
-  is_whole
-    and not game.is_easy_to_link()
-    and found.quick.flaw(game, report.quick_limits, 0) is none
-    and found.deep.flaw(game, report.deep_limits, 0) is none
-    and strong.flaw(game, report.deep_limits, 0) is none
     and found.mirroring.flaw() is none
+    and found.skill.games >= @skill_games
     and found.skill.flaw() is none
+    and found.safe_moves >= @horizon
+}
+
+fn Effort.accepts_round(self, round: Round, game: Rules, found: Report) -> Bool {
+  tally = found.tally(round) else return false
+  (games, playouts) = @size_of(round)
+  tally.is_at_least(games, playouts) and tally.flaw(game, round.limits, 0) is none
 }
 
 pub fn Trial.new(game: Rules, effort: Effort, seed: u64) -> Trial {
@@ -197,8 +216,8 @@ pub fn Trial.new(game: Rules, effort: Effort, seed: u64) -> Trial {
   }
 }
 
-fn Trial.strong(self) -> Tally {
-  @report.strong else panic("every trial has a round at Strong")
+fn Trial.tally(self, round: Round) -> Tally {
+  @report.tally(round) else panic("a trial has every round")
 }
 
 // One of the games that are being played, for the player to watch.
@@ -211,13 +230,19 @@ pub fn Trial.uncounted_games(self) -> Size { @tables.count(each => each.now.is_o
 
 // How much of a stage has been done, and how much there is to do at most.
 pub fn Trial.progress(self, stage: Stage) -> (Size, Size) {
-  match stage {
-    :quick_play => (@report.quick.games(), @effort.quick_games)
-    :mirroring => (@report.mirroring.games, Copycat.all.size * games_per_copycat)
-    :skill => (@report.skill.games, @effort.skill_games)
-    :hunt => (@hunt.positions, @effort.max_positions)
-    :deep_play => (@report.deep.games(), @effort.deep_games)
-    :strong_play => (@strong().games(), @effort.strong_games)
+  if stage.series is some(series) {
+    @games_done(series)
+  } else {
+    (@hunt.positions, @effort.max_positions)
+  }
+}
+
+// How many games of a series have been counted, and how many it has.
+fn Trial.games_done(self, series: Series) -> (Size, Size) {
+  match series {
+    :self_play(round) => (@tally(round).games(), @effort.size_of(round).0)
+    :against_copycats => (@report.mirroring.games, Copycat.all.size * games_per_copycat)
+    :against_random => (@report.skill.games, @effort.skill_games)
   }
 }
 
@@ -229,26 +254,35 @@ pub fn Trial.advance(edit self) -> Verdict? {
   }
 
   if @rules.is_easy_to_link() { return :rejected(:easy_to_link) }
-  if @stage is :hunt { return :rejected(try @advance_hunt()) }
+  series = @stage.series else return :rejected(try @advance_hunt())
+  if not @advance_tables(series) { return none }
+  if @flaw_so_far(series) is some(flaw) { return :rejected(flaw) }
 
-  if not @advance_tables() { return none }
-  (done, total) = @progress(@stage)
-  doubt = if done < total { u16(done.isqrt() / 2) } else { 0 }
-  flaw = match @stage {
-    :quick_play => @report.quick.flaw(@rules, report.quick_limits, doubt)
-    :deep_play => @report.deep.flaw(@rules, report.deep_limits, doubt)
-    // This round isn't cut short, since a bad first half can still end within the limits.
-    :strong_play => if done < total { none } else { @strong().flaw(@rules, report.deep_limits, 0) }
-    :mirroring => @report.mirroring.flaw()
-    :skill | :hunt => if done < total { none } else { @report.skill.flaw() }
-  }
-
-  if flaw is some(found) { return :rejected(found) }
+  (done, total) = @games_done(series)
   if done < total { return none }
   if @stage is :strong_play { return :passed(Game { rules: @rules, report: @report }) }
   @stage = Stage.all[Int(@stage) + 1]
   none
 }
+
+// Why the games of a series that have been counted are enough to reject the candidate, if they are.
+fn Trial.flaw_so_far(self, series: Series) -> Flaw? {
+  (done, total) = @games_done(series)
+  is_over = done >= total
+  match series {
+    :self_play(round) => if is_over or round.may_be_cut_short {
+      @tally(round).flaw(@rules, round.limits, if is_over { 0 } else { doubt_after(done) })
+    } else {
+      none
+    }
+    :against_copycats => @report.mirroring.flaw()
+    :against_random => if is_over { @report.skill.flaw() } else { none }
+  }
+}
+
+// How many of these games may be put down to chance. In n games between even sides, one side's wins
+// have a standard deviation of half the square root of n.
+fn doubt_after(games: Size) -> u16 { u16(games.isqrt() / 2) }
 
 fn Trial.advance_hunt(edit self) -> Flaw? {
   proved require @stage is :hunt
@@ -276,56 +310,46 @@ fn deep_playouts(effort: Effort, quick: Tally) -> u32 {
 
 // Returns true when a batch of games has ended, and been counted. Counting whole batches keeps the
 // early results from leaning toward short games.
-fn Trial.advance_tables(edit self) -> Bool {
-  proved require @stage is not :hunt
+fn Trial.advance_tables(edit self, series: Series) -> Bool {
+  proved require @stage.series == series
   claim if result { @tables.is_empty() }
 
-  if @tables.is_empty() { @start_batch() }
+  if @tables.is_empty() { @start_batch(series) }
   @tables.parallel_each((_, edit each) => each.advance())
   if not @tables.all(each => each.now.is_over()) { return false }
 
   games = u16(@tables.size)
   thinker_wins = u16(@tables.count(each => each.has_thinker_won()))
-  match @stage {
-    :quick_play => for each in @tables { @report.quick.add(each.now) }
-    :deep_play => for each in @tables { @report.deep.add(each.now) }
-    :strong_play => {
-      var strong = @strong()
-      for each in @tables { strong.add(each.now) }
-      @report.strong = strong
+  match series {
+    :self_play(round) => {
+      edit tally = @report.tally(round) else panic("a trial has every round")
+      for each in @tables { tally.add(each.now) }
     }
-    :mirroring => @report.mirroring.add_way(games, thinker_wins)
-    :skill => {
+    :against_copycats => @report.mirroring.add_way(games, thinker_wins)
+    :against_random => {
       @report.skill.games += games
       @report.skill.thinker_wins += thinker_wins
     }
-    :hunt => panic("the hunt plays no games")
   }
 
   @tables.clear()
   true
 }
 
-fn Trial.start_batch(edit self) {
-  proved require @stage is not :hunt and @tables.is_empty()
+fn Trial.start_batch(edit self, series: Series) {
+  proved require @stage.series == series and @tables.is_empty()
 
-  (done, total) = @progress(@stage)
+  // Against a copycat or random moves, the thinker thinks as in a quick game.
+  playouts = @tally(if series is :self_play(round) { round } else { :quick }).playouts
 
   // A copycat's games are counted together, so they're one batch.
-  size = if @stage is :mirroring { games_per_copycat } else { tables_at_once }
+  size = if series is :against_copycats { games_per_copycat } else { tables_at_once }
+  (done, total) = @games_done(series)
   for index in done..min(done + size, total) {
     @tables.push(Table {
       now: Position.start(@rules),
-      playouts: match @stage {
-        :deep_play => @report.deep.playouts
-        :strong_play => @strong().playouts
-        :quick_play | :mirroring | :skill | :hunt => @report.quick.playouts
-      },
-      pairing: match @stage {
-        :skill => :random(Side.all[index % 2])
-        :mirroring => :copying(Copycat.all[index / games_per_copycat])
-        :quick_play | :deep_play | :strong_play | :hunt => :both_think
-      },
+      playouts,
+      pairing: series.pairing(index),
       rng: random.new(@rng.next()),
     })
   }

@@ -87,17 +87,18 @@ test "a round's results are those of its own games, each counted once" {
   if stage is :quick_play { trial = Trial.new(avoidance, brief, 1) }
   if stage is :strong_play { trial = trial_from(stage, avoidance) }
 
-  trial.start_batch()
+  series = stage.series else panic("each of these plays games")
+  trial.start_batch(series)
   for edit game in trial.tables {
     while not game.now.is_over() { game.advance() }
   }
 
   ends = trial.tables.map(game => game.now)
-  expect trial.advance_tables()
+  expect trial.advance_tables(series)
   tally = match stage {
     :quick_play => trial.report.quick
     :deep_play => trial.report.deep
-    else => trial.strong()
+    else => trial.report.strong else panic("there's no round at Strong")
   }
 
   expect tally.games() == 16 and tally.moves == ends.sum(end => end.moves_played())
@@ -144,7 +145,7 @@ test flaw_at_strong {
 
 test "both sides of a game at Strong think as long as that level does" {
   var trial = trial_from(:strong_play, fair, Effort {})
-  trial.start_batch()
+  trial.start_batch(:self_play(:strong))
   expect trial.tables.size == 16
   for game in trial.tables {
     expect game.playouts == contest.Level.strong.playouts and game.pairing is :both_think

@@ -59,12 +59,14 @@ fn show_rejections(rejections: [Flaw]) {
 }
 
 pub fn show_report(found: Report) {
-  show_tally(Stage.quick_play, found.quick, report.quick_limits)
-  show_tally(Stage.deep_play, found.deep, report.deep_limits)
-  if found.strong is some(strong) {
-    show_tally(Stage.strong_play, strong, report.deep_limits)
-  } else {
-    show_finding(Stage.strong_play.title, "no round at Strong was played.")
+  for stage in Stage.all {
+    some(:self_play(round)) = stage.series else continue
+    if found.tally(round) is some(tally) {
+      show_tally(stage, tally, round.limits)
+    } else {
+      // That's the only round that a report can lack.
+      show_finding(stage.title, "no round at Strong was played.")
+    }
   }
 
   ui.column(() => {

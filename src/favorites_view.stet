@@ -2,7 +2,7 @@
 import extra/term_ui as ui
 import extra/tui { Style }
 import ./app { App, Browsing, Naming }
-import ./game_view { key_row }
+import ./game_view { Page, key_row }
 
 const problem_style = Style { color: :red }
 
@@ -46,9 +46,10 @@ pub fn show_list(edit state: App, take browsing: Browsing) -> Size? {
         i => ui.label(favorites[i].name),
       )
 
-      // The rules get the paging keys before the list does.
       game = favorites[browsing.selected].game
-      game_view.show_rules(game.rules, edit browsing.rules_top, takes_paging: true)
+      if game_view.show_rules(game.rules, browsing.rules_top) is some(page) {
+        handle_paging(edit browsing, page)
+      }
     })
 
     if not browsing.problem.is_empty() { ui.text(browsing.problem, style: problem_style) }
@@ -76,4 +77,17 @@ pub fn show_list(edit state: App, take browsing: Browsing) -> Size? {
   })
 
   to_play
+}
+
+// The list has the focus, and would take these keys from `ui.is_pressed`.
+fn handle_paging(edit browsing: Browsing, page: Page) {
+  ui.intercept_keys(event => {
+    match event {
+      :key(:page_down, _) => browsing.rules_top = page.next_top()
+      :key(:page_up, _) => browsing.rules_top = page.previous_top()
+      else => return false
+    }
+
+    true
+  })
 }

@@ -1,6 +1,6 @@
 // Lays out a board with its rules beside it.
 import extra/term_ui as ui
-import extra/tui { Run, Style }
+import extra/tui { Frame, Run, Style }
 import ./board_view { Marks }
 import ./position { Position }
 import ./rules { Rules }
@@ -14,15 +14,28 @@ const rules_columns = 44
 const widest_rules = 72
 pub const narrowest_board = 28
 
-// `below_board` draws up to `extra_rows` rows under the board.
+// The part of the rules that's on show. On a terminal that's too small for them, they scroll.
+pub type Page {
+  top: Size,       // the first row on show
+  rows: Size,      // how many there's room for
+  last_top: Size,  // the top when they're scrolled to their end
+}
+
+// The top of the next page, and of the one before. One line of this page stays on show.
+pub fn Page.next_top(self) -> Size { min(@top + @step(), @last_top) }
+pub fn Page.previous_top(self) -> Size { max(@top - @step(), 0) }
+fn Page.step(self) -> Size { max(@rows - 1, 1) }
+
+// `below_board` draws up to `extra_rows` rows under the board. Returns what `show_rules` does.
 pub fn show(
   now: Position,
   marks: Marks,
   is_turned: Bool,
-  edit rules_top: Size,
+  rules_top: Size,
   extra_rows: Size,
   below_board: fn(),
-) {
+) -> Page? {
+  var page: Page? = none
   ui.with_size((columns, rows) => ui.row(height: :fill, gap: 2, () => {
     scale =
       board_view.scale_for(now.rules.board, max(columns - rules_columns, 32), rows - extra_rows)
@@ -31,42 +44,38 @@ pub fn show(
       below_board()
     })
 
-    show_rules(now.rules, edit rules_top, is_turned)
+    page = show_rules(now.rules, rules_top, is_turned)
   }))
+
+  page
 }
 
-// On a terminal that's too small for them, Page Up and Page Down scroll the rules, and `top` is the
-// first row on show. With `takes_paging`, they do so even if a control that uses those keys has the
-// focus.
-pub fn show_rules(
-  game: Rules,
-  edit top: Size,
-  is_turned: Bool = false,
-  takes_paging: Bool = false,
-) {
+// Draws the rules from the row `top` on, and returns that page once it has been laid out. The
+// caller keeps the place, since `ui.scroll`'s own would neither begin nor end with a match.
+pub fn show_rules(game: Rules, top: Size, is_turned: Bool = false) -> Page? {
   paragraphs = wording.describe(game, is_turned).map(paragraph => runs_of(paragraph))
+  var shown: Page? = none
   ui.with_size((room, rows) => {
     columns = min(room, widest_rules)
     lines = lines_of(paragraphs, columns, rows)
     last_top = max(lines.size - rows, 0)
-    if takes_paging {
-      ui.intercept_keys(event => turn_page(event, edit top, last_top, rows))
-    } else {
-      if ui.is_pressed(:page_down) { top = paged(top, 1, last_top, rows) }
-      if ui.is_pressed(:page_up) { top = paged(top, -1, last_top, rows) }
-    }
-
-    // `ui.scroll` would keep a place of its own, which neither begins nor ends with a match.
-    first = min(top, last_top)
+    page = Page { top: min(top, last_top), rows, last_top }
     ui.canvas(:fixed(columns), :fill, (edit frame) => {
-      for y, line in lines[first..].first_items(rows) { frame.put_row(0, y, line) }
-      if last_top > 0 {
-        length = max(rows * rows / lines.size, 1)
-        start = first * (rows - length) / last_top
-        for y in start..start + length { frame.put(columns - 1, y, "┃", muted) }
-      }
+      for y, line in lines[page.top..].first_items(rows) { frame.put_row(0, y, line) }
+      draw_scroll_bar(edit frame, columns - 1, page)
     })
+
+    shown = page
   })
+
+  shown
+}
+
+fn draw_scroll_bar(edit frame: Frame, column: Int, page: Page) {
+  if page.last_top == 0 { return }
+  length = max(page.rows * page.rows / (page.last_top + page.rows), 1)
+  start = page.top * (page.rows - length) / page.last_top
+  for y in start..start + length { frame.put(column, y, "┃", muted) }
 }
 
 // The last column is for the scroll bar, and the paragraphs are set apart if there's room.
@@ -79,21 +88,6 @@ fn lines_of(paragraphs: [List<Run>], columns: Size, rows: Size) -> List<List<Run
   }
 
   lines
-}
-
-fn turn_page(event: tui.Event, edit top: Size, last_top: Size, rows: Size) -> Bool {
-  match event {
-    :key(:page_down, _) => top = paged(top, 1, last_top, rows)
-    :key(:page_up, _) => top = paged(top, -1, last_top, rows)
-    else => return false
-  }
-
-  true
-}
-
-// One line of a page stays on show for the next.
-fn paged(top: Size, pages: Int, last_top: Size, rows: Size) -> Size {
-  (min(top, last_top) + pages * max(rows - 1, 1)).clamp(0, last_top)
 }
 
 fn runs_of(paragraph: wording.Paragraph) -> List<Run> {

@@ -6,7 +6,7 @@ import ./board { Side }
 import ./board_view { Marks, side_style, symbol }
 import ./commentary
 import ./contest { Contest, Level }
-import ./game_view { heading, key_row, muted }
+import ./game_view { Page, heading, key_row, muted }
 import ./grid { Direction }
 import ./position { Position }
 import ./recipes
@@ -21,37 +21,17 @@ const cursor_keys: List<(Key, Char, Direction)> = [
   (:right, 'l', :right),
 ]
 
-pub fn show(edit current: Sitting, level: Level, ready_count: Size, notice: Str) {
+// Returns the page of the rules that's on show.
+pub fn show(current: Sitting, level: Level, ready_count: Size, notice: Str) -> Page? {
   bout = current.bout
-  ui.row(gap: 2, () => {
-    ui.styled_text(
-      runs: [
-        Run { text: current.name, style: heading },
-        Run {
-          text: " · a game of {recipes.theme_of(current.bout.game.rules).title}",
-          style: muted,
-        },
-      ],
-      wraps: false,
-      width: :fill,
-    )
-
-    ui.label("Ready: {ready_count}", style: muted)
-    ui.label("Level: {level.title}")
-  })
-
-  var rules_top = bout.rules_top
-  game_view.show(
+  show_header(current, level, ready_count)
+  page = game_view.show(
     bout.now(),
     marks(bout),
     bout.is_turned,
-    edit rules_top,
+    bout.rules_top,
     standing_rows(bout) + 1,
-    () => {
-      for side in Side.all { ui.styled_text(standing(bout, bout.now(), side)) }
-      limit = if bout.now().rules.move_limit is some(most) { " of {most}" } else { "" }
-      ui.label("  Moves played: {bout.now().moves_played()}{limit}", style: muted)
-    },
+    () => show_standings(bout),
   )
 
   ui.styled_text([
@@ -72,7 +52,32 @@ pub fn show(edit current: Sitting, level: Level, ready_count: Size, notice: Str)
     ("u", "take back"),
   ])
 
-  current.bout.rules_top = rules_top
+  page
+}
+
+fn show_header(current: Sitting, level: Level, ready_count: Size) {
+  ui.row(gap: 2, () => {
+    ui.styled_text(
+      runs: [
+        Run { text: current.name, style: heading },
+        Run {
+          text: " · a game of {recipes.theme_of(current.bout.game.rules).title}",
+          style: muted,
+        },
+      ],
+      wraps: false,
+      width: :fill,
+    )
+
+    ui.label("Ready: {ready_count}", style: muted)
+    ui.label("Level: {level.title}")
+  })
+}
+
+fn show_standings(bout: Contest) {
+  for side in Side.all { ui.styled_text(standing(bout, bout.now(), side)) }
+  limit = if bout.now().rules.move_limit is some(most) { " of {most}" } else { "" }
+  ui.label("  Moves played: {bout.now().moves_played()}{limit}", style: muted)
 }
 
 fn marks(bout: Contest) -> Marks {
@@ -102,6 +107,11 @@ fn standing(bout: Contest, now: Position, side: Side) -> List<Run> {
 fn standing_rows(bout: Contest) -> Size {
   start = Position.start(bout.game.rules)
   Side.all.sum(side => tui.wrap(standing(bout, start, side), game_view.narrowest_board).size)
+}
+
+pub fn handle_paging(edit bout: Contest, page: Page) {
+  if ui.is_pressed(:page_down) { bout.rules_top = page.next_top() }
+  if ui.is_pressed(:page_up) { bout.rules_top = page.previous_top() }
 }
 
 pub fn handle_keys(edit bout: Contest) {

@@ -53,7 +53,7 @@ fn show_inventing(edit state: App) {
 fn show_match(edit state: App) {
   ready_count = state.ready_count()
   edit current = state.sitting else panic("there's a match unless one is being invented")
-  match_view.show(edit current, state.level, ready_count, state.notice)
+  rules_page = match_view.show(current, state.level, ready_count, state.notice)
   key_row([
     ("n", "new game"),
     ("r", "rematch"),
@@ -65,6 +65,7 @@ fn show_match(edit state: App) {
     ("q", "quit"),
   ])
 
+  if rules_page is some(page) { match_view.handle_paging(edit current.bout, page) }
   match_view.handle_keys(edit current.bout) catch refusal { state.notice = refusal.text }
   if match_view.is_reply_due(current.bout) {
     current.bout.play_reply()

@@ -4,7 +4,7 @@ import io
 import random { Rng }
 import unicode
 import ./board { Side }
-import ./contest { Contest, Level }
+import ./contest { Contest, Level, Refusal }
 import ./inventor { Find, Inventor }
 import ./library { AlreadySeen, Favorite, max_ready }
 import ./recipes
@@ -29,6 +29,9 @@ pub data Browsing {
 
 pub type Dialog = trial_results | confirm(Departure) | naming(Naming) | favorites(Browsing)
 
+// A message under the board: why a key did nothing, or else a word about the game or its saving.
+pub type Notice = refusal(Refusal) | news(Text)
+
 type Job = fetch | think | invent_ahead
 
 // What came of offering a ready game.
@@ -43,7 +46,7 @@ pub type App {
   pub readonly wants_game: Bool = false,  // until it comes, the sitting waits
   pub readonly inventor: Inventor? = none,
   pub dialog: Dialog? = none,
-  pub notice: Text = "",
+  pub notice: Notice? = none,
   shelf: Shelf,
   listed: List<Favorite> = [],  // the favorites on show, which inventing ahead mustn't reorder
   rng: Rng,
@@ -182,7 +185,7 @@ fn App.offer(edit self, game: Game) -> Offer {
         or (old @shelf.finds).any(find => find.game == game))
   }
 
-  var notice = "This game is new. Press t to see how it was tested."
+  var news = "This game is new. Press t to see how it was tested."
   {
     if @shelf.change_in_slice(:remember(game.rules)) is :busy { return :library_busy }
   } catch e {
@@ -192,11 +195,11 @@ fn App.offer(edit self, game: Game) -> Offer {
     }
 
     @shelf.remember_later(game.rules)
-    notice = "Can't note that you've seen this game: {e}"
+    news = "Can't note that you've seen this game: {e}"
   }
 
   @sit_down(recipes.suggest_name(recipes.theme_of(game.rules), edit @rng), game)
-  @notice = notice
+  @notice = :news(news)
   :seated
 }
 
@@ -227,6 +230,14 @@ pub fn App.rematch(edit self) {
   }
 }
 
+pub fn App.notice_text(self) -> Text {
+  match @notice {
+    some(:refusal(refusal)) => refusal.text
+    some(:news(text)) => text
+    none => ""
+  }
+}
+
 pub fn App.close_dialog(edit self) { @dialog = none }
 
 pub fn App.favorites(self) -> [Favorite] { @listed }
@@ -250,7 +261,7 @@ pub fn App.save_as(edit self, typed: Str) {
 
   // allow(slow-guard): a name is one short line
   @shelf.change(:save(Favorite { name, game: current.bout.game }))
-  @notice = "Saved as {name}."
+  @notice = :news("Saved as {name}.")
   current.name = name
   @list_favorites()
 }

@@ -44,7 +44,7 @@ test "on a full disk, play goes on with a warning and the game still counts as s
   var state = launch()
   Fs.free_bytes = 0
   state.give(race)
-  expect state.sitting?.bout.game.rules == race and state.notice.contains("Can't note")
+  expect state.sitting?.bout.game.rules == race and state.notice_text().contains("Can't note")
   expect state.next_search() == [race]
 }
 
@@ -66,7 +66,7 @@ test "the screen keeps moving while a game waits for a copy that has stalled in 
     expect Clock.monotonic() - start <= 250ms
   }
 
-  expect state.sitting is not none and state.notice.contains("busy")
+  expect state.sitting is not none and state.notice_text().contains("busy")
 }
 
 test "a game is still noted if another copy's save takes most of a second" {

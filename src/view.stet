@@ -1,7 +1,6 @@
 // Chooses the screen, runs the background work and handles the keys that aren't moves.
 import extra/term_ui as ui
 import ./app { App, Departure, Naming }
-import ./contest { Refusal }
 import ./favorites_view
 import ./game_view { key_row }
 import ./match_view
@@ -17,7 +16,7 @@ const work_beat = 5ms
 // This runs again after every key or timer, so the state only changes inside a handler.
 pub fn show(edit state: App) {
   ui.intercept_keys(_ => {
-    state.notice.clear()
+    state.notice = none
     false
   })
 
@@ -51,9 +50,9 @@ fn show_inventing(edit state: App) {
 }
 
 fn show_match(edit state: App) {
-  ready_count = state.ready_count()
+  (ready_count, notice) = (state.ready_count(), state.notice_text())
   edit current = state.sitting else panic("there's a match unless one is being invented")
-  rules_page = match_view.show(current, state.level, ready_count, state.notice)
+  rules_page = match_view.show(current, state.level, ready_count, notice)
   key_row([
     ("n", "new game"),
     ("r", "rematch"),
@@ -66,12 +65,12 @@ fn show_match(edit state: App) {
   ])
 
   if rules_page is some(page) { match_view.handle_paging(edit current.bout, page) }
-  match_view.handle_keys(edit current.bout) catch refusal { state.notice = refusal.text }
+  match_view.handle_keys(edit current.bout) catch refusal { state.notice = :refusal(refusal) }
   if match_view.is_reply_due(current.bout) {
     current.bout.play_reply()
 
     // Other messages are still true, and stay until the next key.
-    if state.notice == Refusal.not_your_turn.text { state.notice.clear() }
+    if state.notice is some(:refusal(:not_your_turn)) { state.notice = none }
   }
 
   if ui.is_pressed(:char('d')) { state.level = state.level.next() }

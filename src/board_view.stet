@@ -9,9 +9,10 @@ import ./position { Position }
 pub data Marks {
   cursor: Square? = none,
   picked: Square? = none,
-  targets: Squares = 0,     // where the player may go
-  threatened: Squares = 0,  // what going to the cursor would capture
-  just_captured: Squares = 0,
+  targets: Squares = 0,         // where the player may go
+  threatened: Squares = 0,      // what going to the cursor would capture
+  just_captured: Squares = 0,   // where the last move took a piece off the board
+  just_recolored: Squares = 0,  // the pieces whose color it changed
 }
 
 // The room inside a square, largest first. A compact board has no lines between its rows.
@@ -160,6 +161,6 @@ fn brackets(now: Position, marks: Marks, square: Square) -> (Str, Str, Style)? {
   }
 
   if now.last_move?.to == square { return ("(", ")", Style {}) }
-  if has(marks.just_captured & ~now.empty, square) { return ("'", "'", Style { color: :red }) }
+  if has(marks.just_recolored, square) { return ("'", "'", Style { color: :red }) }
   none
 }

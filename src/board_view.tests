@@ -106,6 +106,7 @@ test "turning any board reverses its squares, and each keeps its name and all th
       targets: rng.next() & rng.next(),
       threatened: rng.next() & rng.next(),
       just_captured: rng.next() & rng.next(),
+      just_recolored: rng.next() & rng.next(),
     }
 
     unturned = read_squares(picture(now, marks, scale), scale)

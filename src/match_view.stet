@@ -7,7 +7,7 @@ import ./board_view { Marks, side_style, symbol }
 import ./commentary
 import ./contest { Contest, Level }
 import ./game_view { Page, heading, key_row, muted }
-import ./grid { Direction }
+import ./grid { Direction, Squares }
 import ./position { Position }
 import ./recipes
 
@@ -87,12 +87,14 @@ fn marks(bout: Contest) -> Marks {
     picked: bout.picked,
     targets: bout.targets(),
     threatened: if bout.aimed_move() is some(move) { now.victims(move) } else { 0 },
-    just_captured: if bout.course.past.last() is some(before) and now.last_move is some(move) {
-      before.victims(move)
-    } else {
-      0
-    },
+    just_captured: if now.rules.capture.removes { last_victims(bout) } else { 0 },
+    just_recolored: if now.rules.capture.removes { 0 } else { last_victims(bout) },
   }
+}
+
+fn last_victims(bout: Contest) -> Squares {
+  before = bout.course.past.last() else return 0
+  before.victims(bout.now().last_move else panic("a move has been played"))
 }
 
 fn standing(bout: Contest, now: Position, side: Side) -> List<Run> {

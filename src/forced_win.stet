@@ -4,7 +4,7 @@ import ./board { Side }
 import ./grid { Square, Squares }
 import ./position { Move, Position }
 
-pub type Finding = forced(Side) | not_forced
+pub type Solution = forced(Side) | not_forced
 
 // Whether a side can make sure of winning within this many moves, whatever the other side plays.
 pub spec fn can_force_win(now: Position, side: Side, moves: Int) -> Bool {
@@ -32,22 +32,22 @@ spec fn Fork.is_untried(self, move: Move) -> Bool {
     or (move.from is some(piece) and grid.has(@pieces, piece) and @now.allows(move))
 }
 
-// Whether an untried move gets the side to move what it wants: a win if that's the hunter, and
+// Whether an untried move gets the side to move what it wants: a win if that's the attacker, and
 // otherwise an escape.
-spec fn Fork.has_good_move(self, hunter: Side, moves: Int) -> Bool {
+spec fn Fork.has_good_move(self, attacker: Side, moves: Int) -> Bool {
   any move: Move {
     @is_untried(move)
-      and can_force_win(@now.after(move), hunter, moves - 1) == (@now.mover == hunter)
+      and can_force_win(@now.after(move), attacker, moves - 1) == (@now.mover == attacker)
   }
 }
 
-// Whether the hunter can force a win from the start of a line, given whether it can after the move
-// that's being tried at the end.
-spec fn wins_from_start(line: [Fork], hunter: Side, horizon: Int, wins_at_end: Bool) -> Bool {
+// Whether the attacker can force a win from the start of a line, given whether it can after the
+// move that's being tried at the end.
+spec fn wins_from_start(line: [Fork], attacker: Side, horizon: Int, wins_at_end: Bool) -> Bool {
   last = line.last() else return wins_at_end
-  wanted = last.now.mover == hunter
-  is_had = wins_at_end == wanted or last.has_good_move(hunter, horizon - (line.size - 1))
-  wins_from_start(line[..line.size - 1], hunter, horizon, is_had == wanted)
+  wanted = last.now.mover == attacker
+  is_had = wins_at_end == wanted or last.has_good_move(attacker, horizon - (line.size - 1))
+  wins_from_start(line[..line.size - 1], attacker, horizon, is_had == wanted)
 }
 
 fn Fork.new(now: Position) -> Fork {
@@ -81,34 +81,34 @@ fn Fork.next_move(edit self) -> Move? {
   Move { from: @from, to }
 }
 
-pub type Hunt {
+pub type Solver {
   pub readonly start: Position,
   pub readonly horizon: Size,
-  hunter: Side = :gold,  // whose win is being looked for
+  attacker: Side = :gold,  // whose win is being looked for
   line: List<Fork> = [],
   pub readonly positions: Size = 0,
 }
 
-// Whether nothing that the hunt has left behind could change its answer.
-pub spec fn Hunt.is_sound(self) -> Bool {
+// Whether nothing that the solver has left behind could change its answer.
+pub spec fn Solver.is_sound(self) -> Bool {
   @line.size <= @horizon
-    and (@hunter is :gold or not can_force_win(@start, :gold, @horizon))
+    and (@attacker is :gold or not can_force_win(@start, :gold, @horizon))
     and if @line.last() is some(last) {
-      @answer() == wins_from_start(@line, @hunter, @horizon, last.now.mover != @hunter)
+      @answer() == wins_from_start(@line, @attacker, @horizon, last.now.mover != @attacker)
     }
 }
 
-spec fn Hunt.answer(self) -> Bool { can_force_win(@start, @hunter, @horizon) }
+spec fn Solver.answer(self) -> Bool { can_force_win(@start, @attacker, @horizon) }
 
 // `horizon` counts the moves of both sides.
-pub fn Hunt.new(start: Position, horizon: Size) -> Hunt {
+pub fn Solver.new(start: Position, horizon: Size) -> Solver {
   claim result.is_sound()
 
-  Hunt { start, horizon }
+  Solver { start, horizon }
 }
 
-// Takes up to this many more steps, and returns the finding once there is one.
-pub fn Hunt.advance(edit self, steps: Size) -> Finding? {
+// Takes up to this many more steps, and returns the solution once there is one.
+pub fn Solver.advance(edit self, steps: Size) -> Solution? {
   proved require @is_sound()
   claim @is_sound() and @start == old @start and @horizon == old @horizon
   claim if result is some(:forced(side)) { can_force_win(@start, side, @horizon) }
@@ -117,29 +117,29 @@ pub fn Hunt.advance(edit self, steps: Size) -> Finding? {
   }
 
   for _ in 0..steps {
-    hunter_wins = @step() else continue
-    if hunter_wins { return :forced(@hunter) }
-    if @hunter is :blue { return :not_forced }
-    @hunter = :blue
+    attacker_wins = @step() else continue
+    if attacker_wins { return :forced(@attacker) }
+    if @attacker is :blue { return :not_forced }
+    @attacker = :blue
   }
 
   none
 }
 
-// Visits one position. Returns whether the hunter wins from the start, once that's known.
-fn Hunt.step(edit self) -> Bool? {
+// Visits one position. Returns whether the attacker wins from the start, once that's known.
+fn Solver.step(edit self) -> Bool? {
   proved require @is_sound()
-  claim @is_sound() and @hunter == old @hunter
-  claim if result is some(hunter_wins) { hunter_wins == @answer() and @line.is_empty() }
+  claim @is_sound() and @attacker == old @attacker
+  claim if result is some(attacker_wins) { attacker_wins == @answer() and @line.is_empty() }
 
   var next = copy @start
   if not @line.is_empty() {
     edit fork = @line[@line.size - 1]
     move = fork.next_move() else {
       // No move here was any good to the side that had the choice.
-      hunter_wins = fork.now.mover != @hunter
+      attacker_wins = fork.now.mover != @attacker
       _ = @line.pop()
-      return @unwind(hunter_wins)
+      return @unwind(attacker_wins)
     }
 
     next = fork.now.after(move)
@@ -147,32 +147,32 @@ fn Hunt.step(edit self) -> Bool? {
 
   prove @answer() == wins_from_start(
     @line,
-    @hunter,
+    @attacker,
     @horizon,
-    can_force_win(next, @hunter, @horizon - @line.size),
+    can_force_win(next, @attacker, @horizon - @line.size),
   )
   @positions += 1
-  if next.outcome is some(outcome) { return @unwind(outcome.winner == @hunter) }
+  if next.outcome is some(outcome) { return @unwind(outcome.winner == @attacker) }
   if @line.size == @horizon { return @unwind(false) }
   @line.push(Fork.new(next))
   none
 }
 
 // Passes a result up the line, for as long as it's what the side with the choice wanted.
-fn Hunt.unwind(edit self, hunter_wins: Bool) -> Bool? {
+fn Solver.unwind(edit self, attacker_wins: Bool) -> Bool? {
   proved require @line.size <= @horizon
-    and (@hunter is :gold or not can_force_win(@start, :gold, @horizon))
-  proved require @answer() == wins_from_start(@line, @hunter, @horizon, hunter_wins)
-  claim @is_sound() and @hunter == old @hunter
-  claim if result is some(found) { found == @answer() and @line.is_empty() }
+    and (@attacker is :gold or not can_force_win(@start, :gold, @horizon))
+  proved require @answer() == wins_from_start(@line, @attacker, @horizon, attacker_wins)
+  claim @is_sound() and @attacker == old @attacker
+  claim if result is some(wins) { wins == @answer() and @line.is_empty() }
 
   while not @line.is_empty() {
     // A side that gets what it wants needs none of its other moves.
-    invariant @answer() == wins_from_start(@line, @hunter, @horizon, hunter_wins)
+    invariant @answer() == wins_from_start(@line, @attacker, @horizon, attacker_wins)
 
-    if (@line[@line.size - 1].now.mover == @hunter) != hunter_wins { return none }
+    if (@line[@line.size - 1].now.mover == @attacker) != attacker_wins { return none }
     _ = @line.pop()
   }
 
-  hunter_wins
+  attacker_wins
 }

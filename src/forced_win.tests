@@ -2,26 +2,26 @@ import random
 import ./rules { Rules }
 import ./samples { three_in_a_row }
 
-fn finding(start: Position, horizon: Size) -> Finding {
-  var hunt = Hunt.new(start, horizon)
+fn solution(start: Position, horizon: Size) -> Solution {
+  var solver = Solver.new(start, horizon)
   loop {
-    if hunt.advance(50) is some(found) { return found }
+    if solver.advance(50) is some(solved) { return solved }
   }
 }
 
 test "three in a row is won on the fifth move, and no sooner" {
-  expect finding(Position.start(three_in_a_row), 4) == :not_forced
-  expect finding(Position.start(three_in_a_row), 5) == :forced(:gold)
+  expect solution(Position.start(three_in_a_row), 4) == :not_forced
+  expect solution(Position.start(three_in_a_row), 5) == :forced(:gold)
 }
 
 test "a forced win for Blue is found too" {
   game = Rules { ..three_in_a_row, move_limit: 4, tie: :blue_wins }
-  expect finding(Position.start(game), 4) == :forced(:blue)
+  expect solution(Position.start(game), 4) == :forced(:blue)
 }
 
 test "a call takes no more steps than it's given" {
-  var hunt = Hunt.new(Position.start(three_in_a_row), 5)
-  expect hunt.advance(10) is none and hunt.positions <= 10
+  var solver = Solver.new(Position.start(three_in_a_row), 5)
+  expect solver.advance(10) is none and solver.positions <= 10
 }
 
 // The definition of a forced win.
@@ -35,9 +35,9 @@ fn can_force(now: Position, side: Side, moves: Int) -> Bool {
   }
 }
 
-test "the hunt agrees with the definition" {
+test "the solver agrees with the definition" {
   set_time_limit(120s)
-  var seen = Set<Finding>()
+  var seen = Set<Solution>()
   for seed in 0..400 {
     var rng = random.new(seed)
     var now = Position.start(samples.any_rules(edit rng))
@@ -49,8 +49,8 @@ test "the hunt agrees with the definition" {
 
     horizon = rng.below(5)
     winner = Side.all.filter(side => can_force(now, side, horizon)).first()
-    expected: Finding = if winner is some(side) { :forced(side) } else { :not_forced }
-    expect finding(now, horizon) == expected
+    expected: Solution = if winner is some(side) { :forced(side) } else { :not_forced }
+    expect solution(now, horizon) == expected
     seen.add(expected)
   }
 

@@ -3,7 +3,7 @@
 import random { Rng }
 import ./board { Side }
 import ./copycat { Copycat }
-import ./forced_win { Hunt, can_force_win }
+import ./forced_win { Solver, can_force_win }
 import ./position { Move, Position }
 import ./report { Flaw, Game, Report, Round, Tally }
 import ./rules { Rules }
@@ -38,7 +38,7 @@ const games_per_copycat = 16
 // any batch of tables, so their number also affects which games a seed gives.
 const tables_at_once = 16
 const playouts_per_slice = 150
-const hunt_steps_per_slice = 400_000
+const solver_steps_per_slice = 400_000
 
 const usual_length = 32
 
@@ -50,7 +50,7 @@ pub table Stage | title: Str                | series: Series? {
   quick_play    | "Quick self-play"         | :self_play(:quick)
   mirroring     | "Against a copycat"       | :against_copycats
   skill         | "Against random moves"    | :against_random
-  hunt          | "Search for a forced win" | none
+  forced_wins   | "Search for a forced win" | none
   deep_play     | "Deeper self-play"        | :self_play(:deep)
   strong_play   | "Self-play at Strong"     | :self_play(:strong)
 }
@@ -110,7 +110,7 @@ pub type Trial {
   pub readonly stage: Stage = :quick_play,
   pub readonly report: Report,
   tables: List<Table> = [],
-  hunt: Hunt,
+  solver: Solver,
   rng: Rng,
 }
   // No stage is left behind unless it was finished, and passed.
@@ -119,8 +119,8 @@ pub type Trial {
   }
 
   // The results are this game's own, at the effort that the report states.
-  claim @hunt.start == Position.start(@rules) and @hunt.horizon == @effort.horizon
-  claim @hunt.is_sound()
+  claim @solver.start == Position.start(@rules) and @solver.horizon == @effort.horizon
+  claim @solver.is_sound()
   claim @report.quick.playouts == @effort.quick_playouts
   claim @report.deep.playouts >= @effort.deep_playouts
   claim @report.strong is some(strong) and strong.playouts == @effort.strong_playouts
@@ -133,7 +133,7 @@ pub type Trial {
       }
   }
 
-  claim if @stage is :hunt { @tables.is_empty() }
+  claim if @stage is :forced_wins { @tables.is_empty() }
 
   // A copycat has to lose 4 games of its batch, so a larger batch would make that easier.
   claim @tables.size <= 16 and @report.mirroring.games_each_way <= 16
@@ -152,7 +152,7 @@ pub spec fn has_passed(stage: Stage, game: Rules, found: Report, effort: Effort)
       and losses >= 4
     :skill => found.skill.games >= effort.skill_games
       and 5 * found.skill.thinker_wins >= 4 * found.skill.games
-    :hunt => found.safe_moves == effort.horizon
+    :forced_wins => found.safe_moves == effort.horizon
       and not can_force_win(Position.start(game), :gold, effort.horizon)
       and not can_force_win(Position.start(game), :blue, effort.horizon)
     :deep_play => found.deep.games() >= effort.deep_games
@@ -174,9 +174,9 @@ pub spec fn passed_whole_trial(game: Game, effort: Effort) -> Bool {
 
 // All of a passed trial that a report can show. That there's no forced win is only its word.
 pub spec fn passed_on_paper(game: Rules, found: Report, effort: Effort) -> Bool {
-  not game.is_easy_to_link()
-    and found.safe_moves >= effort.horizon
-    and every stage: Stage { stage is :hunt or has_passed(stage, game, found, effort) }
+  not game.is_easy_to_link() and found.safe_moves >= effort.horizon and every stage: Stage {
+    stage is :forced_wins or has_passed(stage, game, found, effort)
+  }
 }
 
 // Whether a whole trial at this effort could have passed this game with these recorded results.
@@ -211,7 +211,7 @@ pub fn Trial.new(game: Rules, effort: Effort, seed: u64) -> Trial {
       deep: Tally { playouts: effort.deep_playouts },
       strong: Tally { playouts: effort.strong_playouts },
     },
-    hunt: Hunt.new(Position.start(game), effort.horizon),
+    solver: Solver.new(Position.start(game), effort.horizon),
     rng: random.new(seed),
   }
 }
@@ -233,7 +233,7 @@ pub fn Trial.progress(self, stage: Stage) -> (Size, Size) {
   if stage.series is some(series) {
     @games_done(series)
   } else {
-    (@hunt.positions, @effort.max_positions)
+    (@solver.positions, @effort.max_positions)
   }
 }
 
@@ -254,7 +254,7 @@ pub fn Trial.advance(edit self) -> Verdict? {
   }
 
   if @rules.is_easy_to_link() { return :rejected(:easy_to_link) }
-  series = @stage.series else return :rejected(try @advance_hunt())
+  series = @stage.series else return :rejected(try @advance_solver())
   if not @advance_tables(series) { return none }
   if @flaw_so_far(series) is some(flaw) { return :rejected(flaw) }
 
@@ -284,18 +284,18 @@ fn Trial.flaw_so_far(self, series: Series) -> Flaw? {
 // have a standard deviation of half the square root of n.
 fn doubt_after(games: Size) -> u16 { u16(games.isqrt() / 2) }
 
-fn Trial.advance_hunt(edit self) -> Flaw? {
-  proved require @stage is :hunt
+fn Trial.advance_solver(edit self) -> Flaw? {
+  proved require @stage is :forced_wins
 
-  match @hunt.advance(hunt_steps_per_slice) {
+  match @solver.advance(solver_steps_per_slice) {
     some(:forced(_)) => return :forced_win
     some(:not_forced) => {
       @report.safe_moves = @effort.horizon
-      @report.positions_searched = @hunt.positions
+      @report.positions_searched = @solver.positions
       @report.deep.playouts = deep_playouts(@effort, @report.quick)
       @stage = :deep_play
     }
-    none => if @hunt.positions > @effort.max_positions { return :too_wide }
+    none => if @solver.positions > @effort.max_positions { return :too_wide }
   }
 
   none

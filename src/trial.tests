@@ -23,7 +23,7 @@ fn trial_from(stage: Stage, game: Rules, effort: Effort = brief) -> Trial {
 
   if Int(stage) > Int(Stage.mirroring) { found.mirroring = passed.mirroring }
   if Int(stage) > Int(Stage.skill) { found.skill = passed.skill }
-  if Int(stage) > Int(Stage.hunt) { found.safe_moves = effort.horizon }
+  if Int(stage) > Int(Stage.forced_wins) { found.safe_moves = effort.horizon }
   if Int(stage) > Int(Stage.deep_play) { found.deep = passed.deep }
   Trial { ..fresh, stage, report: found }
 }
@@ -82,8 +82,8 @@ test "a copycat that loses only 3 of its 16 games ends the trial" {
 
 test "a round's results are those of its own games, each counted once" {
   stage = each(Stage.quick_play, :deep_play, :strong_play)
-  var trial = trial_from(:hunt, avoidance)
-  while trial.stage is :hunt { _ = trial.advance() }
+  var trial = trial_from(:forced_wins, avoidance)
+  while trial.stage is :forced_wins { _ = trial.advance() }
   if stage is :quick_play { trial = Trial.new(avoidance, brief, 1) }
   if stage is :strong_play { trial = trial_from(stage, avoidance) }
 
@@ -153,7 +153,7 @@ test "both sides of a game at Strong think as long as that level does" {
 }
 
 test "a forced win is rejected, even if self-play didn't show it" {
-  expect finish(trial_from(:hunt, three_in_a_row)) == :rejected(:forced_win)
+  expect finish(trial_from(:forced_wins, three_in_a_row)) == :rejected(:forced_win)
 }
 
 test "at full effort, a forced win is found in a game that passes all the earlier stages" {
@@ -172,7 +172,7 @@ test "at full effort, a forced win is found in a game that passes all the earlie
 
 test "a game is rejected if the search for a forced win can't be finished" {
   effort = Effort { horizon: 12, max_positions: 1000 }
-  expect finish(trial_from(:hunt, avoidance, effort)) == :rejected(:too_wide)
+  expect finish(trial_from(:forced_wins, avoidance, effort)) == :rejected(:too_wide)
 }
 
 test "a fair game passes, with a report of all that was played" {

@@ -35,7 +35,7 @@ fn show_stage(current: Trial, stage: Stage) {
     "passed"
   } else if stage != current.stage {
     ""
-  } else if stage is :hunt {
+  } else if stage is :forced_wins {
     "{done.with_commas()} tried"
   } else {
     "{done + current.uncounted_games()} of {total} games"

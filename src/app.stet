@@ -5,7 +5,7 @@ import random { Rng }
 import unicode
 import ./board { Side }
 import ./contest { Contest, Level, Refusal }
-import ./inventor { Find, Inventor }
+import ./inventor { Invention, Inventor }
 import ./library { AlreadySeen, Favorite, max_ready }
 import ./recipes
 import ./report { Game }
@@ -50,7 +50,7 @@ pub type App {
   shelf: Shelf,
   listed: List<Favorite> = [],  // the favorites on show, which inventing ahead mustn't reorder
   rng: Rng,
-  seeds: Rng,  // only for inventors, so that playing doesn't change which games are found
+  seeds: Rng,  // only for inventors, so that playing doesn't change which games are invented
 }
   claim if @inventor is some(busy) { busy.effort == @shelf.effort }
   claim every method { @shelf.effort == old @shelf.effort }
@@ -93,7 +93,7 @@ fn App.start_inventing(edit self) {
       and (every game in @shelf.contents.seen { busy.seen.has(game) })
       and (every saved in @shelf.contents.favorites { busy.seen.has(saved.game.rules) })
       and (every game in @shelf.contents.ready { busy.seen.has(game.rules) })
-      and (every find in @shelf.finds { busy.seen.has(find.game.rules) })
+      and (every invention in @shelf.inventions { busy.seen.has(invention.game.rules) })
   }
 
   if @inventor is not none { return }
@@ -158,12 +158,12 @@ fn App.invent_ahead(edit self) {
   _ = @shelf.change_in_slice(:catch_up) catch _ {}
 }
 
-// Does one slice of inventing, and returns whether that found a game.
+// Does one slice of inventing, and returns whether that gave a game.
 fn App.invent(edit self) -> Bool {
   @start_inventing()
   edit busy = @inventor else panic("inventing has started")
   game = busy.advance() else return false
-  @shelf.add(Find { game, may_repeat_theme: busy.has_given_up_theme() })
+  @shelf.add(Invention { game, may_repeat_theme: busy.has_given_up_theme() })
   @inventor = none
   true
 }
@@ -182,7 +182,7 @@ fn App.offer(edit self, game: Game) -> Offer {
   claim before App.sit_down(_, _, seated) {
     seated == game
       and (Shelf.change(change: :remember(game.rules)) returned _
-        or (old @shelf.finds).any(find => find.game == game))
+        or (old @shelf.inventions).any(invention => invention.game == game))
   }
 
   var news = "This game is new. Press t to see how it was tested."
@@ -190,7 +190,7 @@ fn App.offer(edit self, game: Game) -> Offer {
     if @shelf.change_in_slice(:remember(game.rules)) is :busy { return :library_busy }
   } catch e {
     // Only a game that no other run can take may be played without being noted.
-    if e is AlreadySeen(_) or not @shelf.finds.any(find => find.game == game) {
+    if e is AlreadySeen(_) or not @shelf.inventions.any(invention => invention.game == game) {
       return :unavailable
     }
 

@@ -20,7 +20,7 @@ fn App.invented(edit self) -> Rules {
 // Goes on as if the player had waited for a game, and the inventor had just found this one.
 fn App.give(edit self, game: Rules) {
   @ask_for_game()
-  @shelf.add(Find { game: game_of(game), may_repeat_theme: true })
+  @shelf.add(Invention { game: game_of(game), may_repeat_theme: true })
   @inventor = none
   while @wants_game and @ready_count() > 0 { @work() }
 }

@@ -13,10 +13,10 @@ const theme_rest = 4
 const candidates_per_theme = 100
 
 // A game that was invented in this run. It may repeat a theme if its own was given up.
-pub data Find { game: Game, may_repeat_theme: Bool = false }
+pub data Invention { game: Game, may_repeat_theme: Bool = false }
 
 // Whether it may still be offered after these games, which other copies may have added to.
-pub fn Find.can_follow(self, ahead: [Rules]) -> Bool {
+pub fn Invention.can_follow(self, ahead: [Rules]) -> Bool {
   claim if result { is_new(@game.rules, ahead) }
 
   is_rested = not last_themes(ahead, theme_rest).has(recipes.theme_of(@game.rules))
@@ -29,12 +29,12 @@ pub type Inventor {
   pub readonly theme: Theme,
   pub readonly trial: Trial? = none,
   pub readonly rejections: List<Flaw> = [],
-  found: Game? = none,
+  invented: Game? = none,
   proposals: Size = 0,
   rng: Rng,
 }
   claim if @trial is some(current) { is_new(current.rules, @seen) and current.effort == @effort }
-  claim if @found is some(game) {
+  claim if @invented is some(game) {
     is_new(game.rules, @seen) and trial.passed_whole_trial(game, @effort)
   }
 
@@ -64,11 +64,11 @@ pub fn Inventor.advance(edit self) -> Game? {
   claim if result is some(game) { is_new(game.rules, @seen) }
   claim if result is some(game) { trial.passed_whole_trial(game, @effort) }
 
-  if @found is not none { return @found }
+  if @invented is not none { return @invented }
 
   var current = @trial.take() else try @next_trial()
   match current.advance() {
-    some(:passed(game)) => (@found, @trial) = (game, current)
+    some(:passed(game)) => (@invented, @trial) = (game, current)
     some(:rejected(flaw)) => {
       @rejections.push(flaw)
       @trial = @next_trial()
@@ -76,7 +76,7 @@ pub fn Inventor.advance(edit self) -> Game? {
     none => @trial = current
   }
 
-  @found
+  @invented
 }
 
 pub fn Inventor.has_given_up_theme(self) -> Bool { @proposals >= candidates_per_theme }

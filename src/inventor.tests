@@ -21,7 +21,7 @@ test "games of connection still come" {
   set_time_limit(120s)
   var inventor = Inventor { ..Inventor.new([], samples.hasty, 1), theme: :connection }
   while inventor.advance() is none {}
-  expect inventor.found?.rules.goal == :connect
+  expect inventor.invented?.rules.goal == :connect
 }
 
 test "a candidate that was seen isn't tried, even if it would end differently" {

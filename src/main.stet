@@ -44,7 +44,7 @@ claim before App.offer(state, game) {
 // Whatever its results say, and wherever it came from.
 claim before App.offer(_, game) { not game.rules.is_easy_to_link() }
 
-claim before Shelf.add(shelf, find) { trial.passed_whole_trial(find.game, shelf.effort) }
+claim before Shelf.add(shelf, invention) { trial.passed_whole_trial(invention.game, shelf.effort) }
 
 claim never uses App.sit_down except [App.offer, view.leave]
 claim never uses contest.Contest.new except [App.sit_down, App.rematch]

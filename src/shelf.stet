@@ -1,7 +1,7 @@
 // The file that holds the library. Several copies of the program may share it.
 import io
 import json
-import ./inventor { Find }
+import ./inventor { Invention }
 import ./library { Change, Library, Ready, max_ready }
 import ./report { Game }
 import ./rules { Rules }
@@ -20,17 +20,17 @@ const longest_wait = 1s
 
 pub type Shelf {
   folder: Path,
-  pub readonly effort: Effort,          // the trial that a ready game must have passed
-  pub readonly contents: Library,       // the file as it was last read or written, and `unwritten`
-  unwritten: List<Rules> = [],          // games that were given, but that the disk refused to note
-  pub readonly finds: List<Find> = [],  // games that are ready, but aren't in the file
-  is_unwritable: Bool = false,          // from a write that fails until one that works
-  waited: Duration = 0s,                // how much of `longest_wait` is used up
+  pub readonly effort: Effort,  // the trial that a ready game must have passed
+  pub readonly contents: Library,  // the file as it was last read or written, and `unwritten`
+  unwritten: List<Rules> = [],  // games that were given, but that the disk refused to note
+  pub readonly inventions: List<Invention> = [],  // ready, but not yet in the file
+  is_unwritable: Bool = false,  // from a write that fails until one that works
+  waited: Duration = 0s,  // how much of `longest_wait` is used up
 }
   claim every game in @unwritten { @contents.seen.has(game) }
   claim @contents.is_fit(@effort)
-  claim every find in @finds {
-    trial.passed_whole_trial(find.game, @effort) and @contents.never_gave(find.game.rules)
+  claim every invention in @inventions {
+    trial.passed_whole_trial(invention.game, @effort) and @contents.never_gave(invention.game.rules)
   }
 
   claim every method { @effort == old @effort }
@@ -53,33 +53,35 @@ fn Shelf.read(self) -> Library {
 }
 
 // Goes on from what the file holds, without the ready games that can't be offered any more.
-fn Shelf.adopt(edit self, take found: Library) {
+fn Shelf.adopt(edit self, take stored: Library) {
   claim @unwritten == old @unwritten
-  claim every find in @finds { (old @finds).has(find) }
+  claim every invention in @inventions { (old @inventions).has(invention) }
 
-  for game in @unwritten { found.seen.push_unique(game) }
-  found.weed(@effort)
-  @finds = still_fresh(@finds, found)
-  @contents = found
+  for game in @unwritten { stored.seen.push_unique(game) }
+  stored.weed(@effort)
+  @inventions = still_fresh(@inventions, stored)
+  @contents = stored
 }
 
-fn still_fresh(finds: [Find], contents: Library) -> List<Find> {
-  claim every find in result { finds.has(find) and contents.never_gave(find.game.rules) }
+fn still_fresh(inventions: [Invention], contents: Library) -> List<Invention> {
+  claim every invention in result {
+    inventions.has(invention) and contents.never_gave(invention.game.rules)
+  }
 
-  var kept = List<Find>()
-  for find in finds {
-    if find.can_follow(lineup_of(contents, kept)) { kept.push(find) }
+  var kept = List<Invention>()
+  for invention in inventions {
+    if invention.can_follow(lineup_of(contents, kept)) { kept.push(invention) }
   }
 
   kept
 }
 
-fn lineup_of(contents: Library, finds: [Find]) -> List<Rules> {
-  contents.lineup() + finds.map(find => find.game.rules)
+fn lineup_of(contents: Library, inventions: [Invention]) -> List<Rules> {
+  contents.lineup() + inventions.map(invention => invention.game.rules)
 }
 
 // Every game that the next one to be invented has to follow.
-pub fn Shelf.lineup(self) -> List<Rules> { lineup_of(@contents, @finds) }
+pub fn Shelf.lineup(self) -> List<Rules> { lineup_of(@contents, @inventions) }
 
 // The games that may be offered, oldest first.
 pub fn Shelf.ready(self) -> List<Game> {
@@ -94,7 +96,7 @@ pub fn Shelf.ready(self) -> List<Game> {
 
   // The next run would offer these again.
   if @is_unwritable { games.clear() }
-  games += @finds.map(find => find.game)
+  games += @inventions.map(invention => invention.game)
   games.truncate(max_ready)
   games
 }
@@ -104,14 +106,14 @@ pub fn Shelf.held_back(self) -> Size {
 }
 
 // Makes a game ready, unless it can't follow the others. The next change writes it.
-pub fn Shelf.add(edit self, find: Find) {
-  proved require trial.passed_whole_trial(find.game, @effort)
+pub fn Shelf.add(edit self, invention: Invention) {
+  proved require trial.passed_whole_trial(invention.game, @effort)
 
-  @finds = still_fresh(@finds + [find], @contents)
+  @inventions = still_fresh(@inventions + [invention], @contents)
   @waited = 0s
 }
 
-pub fn Shelf.needs_catching_up(self) -> Bool { not @finds.is_empty() and not @is_unwritable }
+pub fn Shelf.needs_catching_up(self) -> Bool { not @inventions.is_empty() and not @is_unwritable }
 
 // Counts the library as writable, with the whole wait for another copy, until a write shows
 // otherwise. So the ready games in the file are no longer held back.
@@ -148,7 +150,7 @@ pub fn Shelf.change(edit self, change: Change) {
   claim if succeeds and change is :save(favorite) { @contents.favorites.has(favorite) }
   claim every game in old @unwritten { @contents.seen.has(game) }
   claim if fails { @unwritten == old @unwritten }
-  claim every find in @finds { (old @finds).has(find) }
+  claim every invention in @inventions { (old @inventions).has(invention) }
   claim before io.update(_, _, wait, _) { wait <= 1s }
 
   var latest = Library {}
@@ -158,7 +160,7 @@ pub fn Shelf.change(edit self, change: Change) {
       @is_unwritable = true
     }
 
-    @drop_finds_that_landed(latest)
+    @drop_inventions_that_landed(latest)
     fail e
   }
 
@@ -184,12 +186,12 @@ fn Shelf.write(edit self, change: Change, edit latest: Library) -> Bool {
   is_different
 }
 
-// Goes on from what was written. Games that found no room in it are discarded, unless they're
+// Goes on from what was written. Games that got no place in it are discarded, unless they're
 // standing in for those that are held back.
 fn Shelf.adopt_written(edit self, take written: Library) {
   proved require written.is_fit(@effort)
 
-  @finds = if @is_unwritable { still_fresh(@finds, written) } else { [] }
+  @inventions = if @is_unwritable { still_fresh(@inventions, written) } else { [] }
   @contents = written
   @unwritten.clear()
 }
@@ -203,7 +205,8 @@ fn Shelf.after(self, change: Change) -> Library {
         result.favorites.has(kept) or change == :delete(kept)
       })
       and every game in result.ready {
-        @contents.ready.has(game) or any find in @finds { Ready.of(find.game) == game }
+        @contents.ready.has(game)
+          or any invention in @inventions { Ready.of(invention.game) == game }
       }
   }
 
@@ -218,17 +221,20 @@ fn Shelf.after(self, change: Change) -> Library {
 
   var latest = copy @contents
   latest.apply(change)
-  latest.ready += @finds.map(find => Ready.of(find.game))
+  latest.ready += @inventions.map(invention => Ready.of(invention.game))
   latest.weed(@effort)
   latest
 }
 
 // A write can fail after it has replaced the file. Any run may then take the ready games in it, so
 // this one mustn't offer them from memory. If there's no telling, they're taken to be there.
-fn Shelf.drop_finds_that_landed(edit self, attempt: Library) {
-  if not @finds.any(find => attempt.ready.has(Ready.of(find.game))) { return }
-  found = @read() catch _ { copy attempt }
-  @finds.retain(find => not (attempt.ready.has(Ready.of(find.game)) and found.has(find.game.rules)))
+fn Shelf.drop_inventions_that_landed(edit self, attempt: Library) {
+  if not @inventions.any(invention => attempt.ready.has(Ready.of(invention.game))) { return }
+  stored = @read() catch _ { copy attempt }
+  @inventions.retain(
+    invention => not (attempt.ready.has(Ready.of(invention.game))
+      and stored.has(invention.game.rules))
+  )
 }
 
 // Counts a game as seen, and has it written with the next change that the disk takes.
@@ -237,6 +243,6 @@ pub fn Shelf.remember_later(edit self, game: Rules) {
 
   @contents.seen.push(game)
   @contents.weed(@effort)
-  @finds = still_fresh(@finds, @contents)
+  @inventions = still_fresh(@inventions, @contents)
   @unwritten.push(game)
 }

@@ -131,7 +131,7 @@ test "a game isn't ready if it's a favorite, a repeat or a fourth" {
 }
 
 fn Shelf.make_ready(edit self, game: Game) {
-  @add(Find { game })
+  @add(Invention { game })
   @change(:catch_up)
 }
 
@@ -140,12 +140,12 @@ test "copies share three places, and a fourth game is discarded" {
   simulate(only: [], () => {
     _ = tasks.map([0, 1, 2, 3], index => {
       var shelf = Shelf.open("games")
-      shelf.add(Find { game: assorted[index] })
+      shelf.add(Invention { game: assorted[index] })
       while shelf.needs_catching_up() {
         shelf.change(:catch_up) catch io.Error { reason: :busy, .. } {}
       }
 
-      expect shelf.finds.is_empty()
+      expect shelf.inventions.is_empty()
     })
   })
 
@@ -156,7 +156,7 @@ test "copies share three places, and a fourth game is discarded" {
 test "a game isn't made ready if another copy has just given it, or made it ready" {
   var first = Shelf.open("games"), second = Shelf.open("games")
   turned = game_of(Rules { ..isolation, board: board.Board { width: 6, height: 5 } })
-  second.add(Find { game: turned, may_repeat_theme: true })
+  second.add(Invention { game: turned, may_repeat_theme: true })
   if each(true, false) {
     first.make_ready(game_of(isolation))
   } else {
@@ -171,7 +171,7 @@ test "a game isn't made ready if another copy has just given it, or made it read
 test "a game isn't made ready behind another copy's of its kind, unless its theme was given up" {
   may_repeat_theme = each(true, false)
   var first = Shelf.open("games"), second = Shelf.open("games")
-  second.add(Find { game: game_of(three_in_a_row), may_repeat_theme })
+  second.add(Invention { game: game_of(three_in_a_row), may_repeat_theme })
   first.make_ready(assorted[3])
   second.change(:catch_up)
   expect on_disk().ready.size == if may_repeat_theme { 2 } else { 1 }
@@ -201,10 +201,10 @@ test "whatever fails, a ready game is never both in the file and held for offeri
   put_on_disk(Library { favorites: [favorite("a")], seen: [race] })
   var shelf = Shelf.open("games")
   simulate(() => shelf.make_ready(assorted[0]) catch _ {})
-  expect shelf.finds.size + on_disk().ready.size <= 1
+  expect shelf.inventions.size + on_disk().ready.size <= 1
 
   Disk.restart(Sim.below(9))
-  expect shelf.finds.size + on_disk().ready.size <= 1
+  expect shelf.inventions.size + on_disk().ready.size <= 1
   expect on_disk().favorites == [favorite("a")] and on_disk().seen == [race]
 }
 
@@ -213,5 +213,5 @@ test "a game is kept in just one place, whichever step of its write fails" {
   var shelf = Shelf.open("games")
   Fs.failing_changes = [each(0..10)]
   shelf.make_ready(assorted[0]) catch _ {}
-  expect shelf.finds.size + on_disk().ready.size == 1
+  expect shelf.inventions.size + on_disk().ready.size == 1
 }

@@ -140,26 +140,26 @@ pub type Trial {
 
 // What a report shows of a stage that was finished and passed. The limits are README.md's, and are
 // written out so that a change to the code's constants doesn't change them too.
-pub spec fn has_passed(stage: Stage, game: Rules, found: Report, effort: Effort) -> Bool {
+pub spec fn has_passed(stage: Stage, game: Rules, results: Report, effort: Effort) -> Bool {
   match stage {
-    :quick_play => found.quick.games() >= effort.quick_games
-      and found.quick.playouts >= effort.quick_playouts
-      and found.quick.is_even(3, 5)
-      and found.quick.is_lively(game)
-    :mirroring => found.mirroring.games >= 64
-      and found.mirroring.games_each_way <= 16
-      and found.mirroring.fewest_losses is some(losses)
+    :quick_play => results.quick.games() >= effort.quick_games
+      and results.quick.playouts >= effort.quick_playouts
+      and results.quick.is_even(3, 5)
+      and results.quick.is_lively(game)
+    :mirroring => results.mirroring.games >= 64
+      and results.mirroring.games_each_way <= 16
+      and results.mirroring.fewest_losses is some(losses)
       and losses >= 4
-    :skill => found.skill.games >= effort.skill_games
-      and 5 * found.skill.thinker_wins >= 4 * found.skill.games
-    :forced_wins => found.safe_moves == effort.horizon
+    :skill => results.skill.games >= effort.skill_games
+      and 5 * results.skill.thinker_wins >= 4 * results.skill.games
+    :forced_wins => results.safe_moves == effort.horizon
       and not can_force_win(Position.start(game), :gold, effort.horizon)
       and not can_force_win(Position.start(game), :blue, effort.horizon)
-    :deep_play => found.deep.games() >= effort.deep_games
-      and found.deep.playouts >= effort.deep_playouts
-      and found.deep.is_even(4, 4)
-      and found.deep.is_lively(game)
-    :strong_play => found.strong is some(strong)
+    :deep_play => results.deep.games() >= effort.deep_games
+      and results.deep.playouts >= effort.deep_playouts
+      and results.deep.is_even(4, 4)
+      and results.deep.is_lively(game)
+    :strong_play => results.strong is some(strong)
       and strong.games() >= effort.strong_games
       and strong.playouts >= effort.strong_playouts
       and strong.is_even(4, 4)
@@ -173,29 +173,29 @@ pub spec fn passed_whole_trial(game: Game, effort: Effort) -> Bool {
 }
 
 // All of a passed trial that a report can show. That there's no forced win is only its word.
-pub spec fn passed_on_paper(game: Rules, found: Report, effort: Effort) -> Bool {
-  not game.is_easy_to_link() and found.safe_moves >= effort.horizon and every stage: Stage {
-    stage is :forced_wins or has_passed(stage, game, found, effort)
+pub spec fn passed_on_paper(game: Rules, results: Report, effort: Effort) -> Bool {
+  not game.is_easy_to_link() and results.safe_moves >= effort.horizon and every stage: Stage {
+    stage is :forced_wins or has_passed(stage, game, results, effort)
   }
 }
 
 // Whether a whole trial at this effort could have passed this game with these recorded results.
-pub fn Effort.accepts(self, game: Rules, found: Report) -> Bool {
-  claim if result { passed_on_paper(game, found, self) }
+pub fn Effort.accepts(self, game: Rules, results: Report) -> Bool {
+  claim if result { passed_on_paper(game, results, self) }
 
   not game.is_easy_to_link()
-    and Round.all.all(round => @accepts_round(round, game, found))
-    and found.mirroring.games >= Copycat.all.size * games_per_copycat
-    and found.mirroring.games_each_way == games_per_copycat
-    and found.mirroring.fewest_losses is not none
-    and found.mirroring.flaw() is none
-    and found.skill.games >= @skill_games
-    and found.skill.flaw() is none
-    and found.safe_moves >= @horizon
+    and Round.all.all(round => @accepts_round(round, game, results))
+    and results.mirroring.games >= Copycat.all.size * games_per_copycat
+    and results.mirroring.games_each_way == games_per_copycat
+    and results.mirroring.fewest_losses is not none
+    and results.mirroring.flaw() is none
+    and results.skill.games >= @skill_games
+    and results.skill.flaw() is none
+    and results.safe_moves >= @horizon
 }
 
-fn Effort.accepts_round(self, round: Round, game: Rules, found: Report) -> Bool {
-  tally = found.tally(round) else return false
+fn Effort.accepts_round(self, round: Round, game: Rules, results: Report) -> Bool {
+  tally = results.tally(round) else return false
   (games, playouts) = @size_of(round)
   tally.is_at_least(games, playouts) and tally.flaw(game, round.limits, 0) is none
 }

@@ -16,16 +16,16 @@ fn verdict(game: Rules, effort: Effort = brief) -> Verdict { finish(Trial.new(ga
 fn trial_from(stage: Stage, game: Rules, effort: Effort = brief) -> Trial {
   fresh = Trial.new(game, effort, 1)
   passed = game_of(game).report
-  var found = fresh.report
+  var results = fresh.report
   if Int(stage) > Int(Stage.quick_play) {
-    found.quick = Tally { ..passed.quick, playouts: effort.quick_playouts }
+    results.quick = Tally { ..passed.quick, playouts: effort.quick_playouts }
   }
 
-  if Int(stage) > Int(Stage.mirroring) { found.mirroring = passed.mirroring }
-  if Int(stage) > Int(Stage.skill) { found.skill = passed.skill }
-  if Int(stage) > Int(Stage.forced_wins) { found.safe_moves = effort.horizon }
-  if Int(stage) > Int(Stage.deep_play) { found.deep = passed.deep }
-  Trial { ..fresh, stage, report: found }
+  if Int(stage) > Int(Stage.mirroring) { results.mirroring = passed.mirroring }
+  if Int(stage) > Int(Stage.skill) { results.skill = passed.skill }
+  if Int(stage) > Int(Stage.forced_wins) { results.safe_moves = effort.horizon }
+  if Int(stage) > Int(Stage.deep_play) { results.deep = passed.deep }
+  Trial { ..fresh, stage, report: results }
 }
 
 const filling = Rules { board: Board { width: 4, height: 4 }, turn: :place(:anywhere) }
@@ -73,8 +73,8 @@ test "a copycat that always draws hasn't been beaten" {
 test "a copycat that loses only 3 of its 16 games ends the trial" {
   var trial = Trial.new(avoidance, brief, 1)
   loop {
-    if trial.advance() is some(found) {
-      expect found == :rejected(:copyable) and trial.report.mirroring.fewest_losses == 3
+    if trial.advance() is some(outcome) {
+      expect outcome == :rejected(:copyable) and trial.report.mirroring.fewest_losses == 3
       return
     }
   }
@@ -187,14 +187,14 @@ test "a fair game passes, with a report of all that was played" {
 }
 
 test "recorded results are accepted right up to the limits" {
-  var found = game_of(samples.race).report
-  found.quick = Tally { ..found.quick, gold_wins: 96, blue_wins: 64, draws: 0 }
-  found.deep = Tally { ..found.deep, gold_wins: 12, blue_wins: 12, draws: 8 }
-  found.strong = Tally { ..found.deep, playouts: 4000, gold_wins: 21, blue_wins: 11, draws: 0 }
-  found.mirroring.fewest_losses = 4
-  found.skill.thinker_wins = 26
-  found.safe_moves = each(8, 9)
-  expect Effort {}.accepts(samples.race, found)
+  var results = game_of(samples.race).report
+  results.quick = Tally { ..results.quick, gold_wins: 96, blue_wins: 64, draws: 0 }
+  results.deep = Tally { ..results.deep, gold_wins: 12, blue_wins: 12, draws: 8 }
+  results.strong = Tally { ..results.deep, playouts: 4000, gold_wins: 21, blue_wins: 11, draws: 0 }
+  results.mirroring.fewest_losses = 4
+  results.skill.thinker_wins = 26
+  results.safe_moves = each(8, 9)
+  expect Effort {}.accepts(samples.race, results)
 }
 
 // Goes by the sentences that the player reads, and not by the ingredients.
@@ -229,7 +229,7 @@ test "recorded results are refused if any part of them falls short" {
   sound = game_of(samples.race).report
   (quick, deep, copycats) = (sound.quick, sound.deep, sound.mirroring)
   strong = sound.strong else panic("there's no round at Strong")
-  found = each(
+  results = each(
     Report { ..sound, quick: Tally { ..quick, draws: 7 } },
     Report { ..sound, quick: Tally { ..quick, playouts: 149 } },
     Report { ..sound, quick: Tally { ..quick, gold_wins: 97, blue_wins: 63, draws: 0 } },
@@ -250,7 +250,7 @@ test "recorded results are refused if any part of them falls short" {
     Report { ..sound, safe_moves: 7 },
   )
 
-  expect not Effort {}.accepts(samples.race, found)
+  expect not Effort {}.accepts(samples.race, results)
 }
 
 test "each stage has its own players, and every way of mirroring is tried" {

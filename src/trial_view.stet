@@ -58,57 +58,55 @@ fn show_rejections(rejections: [Flaw]) {
   })
 }
 
-pub fn show_report(found: Report) {
+pub fn show_report(results: Report) {
   for stage in Stage.all {
     some(:self_play(round)) = stage.series else continue
-    if found.tally(round) is some(tally) {
+    if results.tally(round) is some(tally) {
       show_tally(stage, tally, round.limits)
     } else {
       // That's the only round that a report can lack.
-      show_finding(stage.title, "no round at Strong was played.")
+      show_result(stage.title, "no round at Strong was played.")
     }
   }
 
   ui.column(() => {
-    show_finding(
+    show_result(
       "Forced wins",
-      "none for either side in the first {found.safe_moves} moves ({found.positions_searched.with_commas()} positions searched).",
+      "none for either side in the first {results.safe_moves} moves ({results.positions_searched.with_commas()} positions searched).",
     )
-    show_finding(
+    show_result(
       "Skill",
-      "thinking beat random moves in {found.skill.thinker_wins} of {found.skill.games} games.",
+      "thinking beat random moves in {results.skill.thinker_wins} of {results.skill.games} games.",
     )
-    if found.mirroring.fewest_losses is some(losses) {
-      show_finding(
+    if results.mirroring.fewest_losses is some(losses) {
+      show_result(
         "Mirroring",
-        "the best copycat lost {losses} of {found.mirroring.games_each_way} games.",
+        "the best copycat lost {losses} of {results.mirroring.games_each_way} games.",
       )
     }
   })
 }
 
-fn show_finding(topic: Str, text: Str) {
+fn show_result(topic: Str, text: Str) {
   ui.styled_text([Run { text: "{topic}: ", style: heading }, Run { text }])
 }
 
-fn show_tally(stage: Stage, results: Tally, limits: Limits) {
-  gold = bar_columns * Int(results.gold_wins) / results.games()
-  decided = bar_columns * results.decided() / results.games()
+fn show_tally(stage: Stage, tally: Tally, limits: Limits) {
+  gold = bar_columns * Int(tally.gold_wins) / tally.games()
+  decided = bar_columns * tally.decided() / tally.games()
   ui.column(() => {
-    show_finding(
+    show_result(
       stage.title,
-      "{results.games()} games, at {Int(results.playouts).with_commas()} playouts a move.",
+      "{tally.games()} games, at {Int(tally.playouts).with_commas()} playouts a move.",
     )
     ui.styled_text([
       Run { text: "█".repeat(gold), style: side_style(:gold) },
       Run { text: "▒".repeat(decided - gold), style: side_style(:blue) },
       Run { text: "·".repeat(bar_columns - decided), style: muted },
-      Run {
-        text: "  Gold won {results.gold_wins}, Blue won {results.blue_wins}, {results.draws} drawn",
-      },
+      Run { text: "  Gold won {tally.gold_wins}, Blue won {tally.blue_wins}, {tally.draws} drawn" },
     ])
 
-    ui.text("The average game had {results.average_moves()} moves.")
+    ui.text("The average game had {tally.average_moves()} moves.")
     ui.text(
       "Limits: {limits.lead}% of the wins for one side, and {limits.draws}% draws.",
       style: muted,

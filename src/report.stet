@@ -144,7 +144,7 @@ pub fn Report.tally(self, round: Round) -> edit Tally? {
   }
 }
 
-// A game that has passed its trial.
+// Rules, and the results of the trial that they had. An old favorite may not pass today's.
 pub data Game { rules: Rules, report: Report }
   where report.quick.games() > 0 and report.deep.games() > 0, "this game's trial has no results",
     report.strong?.games() != 0, "this game's round at Strong has no results"

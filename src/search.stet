@@ -50,12 +50,6 @@ pub fn Search.think(edit self, playouts: Size) -> Move? {
   if @is_done() { @best_move() } else { none }
 }
 
-// Thinks without a pause.
-pub fn choose(now: Position, playouts: Size, seed: u64) -> Move {
-  var search = Search.new(now, playouts, seed)
-  search.think(search.budget) else panic("a search ends within its budget")
-}
-
 // Plays one game from the node `at`, whose position is `now`, and returns its winner.
 fn Search.explore(edit self, at: Size, edit now: Position) -> Side? {
   mover = now.mover

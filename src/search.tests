@@ -8,6 +8,12 @@ const four_in_a_row = Rules {
   goal: :line(4),
 }
 
+// Thinks without a pause.
+fn choose(now: Position, playouts: Size, seed: u64) -> Move {
+  var search = Search.new(now, playouts, seed)
+  search.think(search.budget) else panic("a search ends within its budget")
+}
+
 test "even the briefest search takes a win, and blocks one" (seed: u64) {
   expect choose(played(four_in_a_row, "a1 f6 b1 f5 c1 f4"), 1, seed) == move("d1")
   expect choose(played(four_in_a_row, "a1 f6 b1 f5 c1"), 1, seed) == move("d1")

@@ -172,6 +172,8 @@ pub fn Shelf.change(edit self, change: Change) {
 // Reads the file and writes it with the change, in one turn, and returns whether its bytes changed.
 // `latest` is set to what's to be written, even if writing it then fails.
 fn Shelf.write(edit self, change: Change, edit latest: Library) -> Bool {
+  claim every invention in @inventions { (old @inventions).has(invention) }
+
   var is_different = false
   io.make_private_folders(@folder)
   io.update(file_in(@folder), wait: patience(change), f: saved => {
@@ -190,6 +192,7 @@ fn Shelf.write(edit self, change: Change, edit latest: Library) -> Bool {
 // standing in for those that are held back.
 fn Shelf.adopt_written(edit self, take written: Library) {
   proved require written.is_fit(@effort)
+  claim every invention in @inventions { (old @inventions).has(invention) }
 
   @inventions = if @is_unwritable { still_fresh(@inventions, written) } else { [] }
   @contents = written
@@ -229,11 +232,10 @@ fn Shelf.after(self, change: Change) -> Library {
 // A write can fail after it has replaced the file. Any run may then take the ready games in it, so
 // this one mustn't offer them from memory. If there's no telling, they're taken to be there.
 fn Shelf.drop_inventions_that_landed(edit self, attempt: Library) {
-  if not @inventions.any(invention => attempt.ready.has(Ready.of(invention.game))) { return }
+  if not @inventions.any(each => attempt.ready.has(Ready.of(each.game))) { return }
   stored = @read() catch _ { copy attempt }
   @inventions.retain(
-    invention => not (attempt.ready.has(Ready.of(invention.game))
-      and stored.has(invention.game.rules))
+    each => not (attempt.ready.has(Ready.of(each.game)) and stored.has(each.game.rules))
   )
 }
 

@@ -1,8 +1,8 @@
 // Types into the built program, PROGRAM, on a terminal of its own. It waits for a game to be
 // invented at full effort, plays it to the end at the top level, saves it and finds it in a second
 // run. It also has a game invented behind a match, for the next run. The screen is never allowed to
-// stand still for long. Links are tried here too, since only the built program has its limits on
-// which files it may reach.
+// stand still for long. README.md's example is tried here too, and so are links, since only the
+// built program has its limits on which files it may reach.
 import exec
 import file_details
 import io
@@ -18,6 +18,8 @@ const reply_pause = 400ms
 
 // Starting and ending the process are up to the machine, and no part of inventing or thinking.
 const time_to_start_or_end = 5s
+
+const readme: [u8] = embed "../README.md"
 
 // A library with two ready games. The older is a game of hunting, and the other of restraint.
 const two_ready: [u8] = embed "two_ready.json"
@@ -170,6 +172,24 @@ fn invent_ahead() {
   second.quit()
 }
 
+// Follows "Your first match", whose screen has to be the real one.
+fn play_readme_example() {
+  var run = start(11, "example")
+  run.press("", "s save  f favorites  q quit")
+  screen = run.screen.frame(0).text().lines().map(line => line.trim_end()).join("\n")
+  if not readme.contains("tmp/main 11") or not readme.contains(screen) {
+    panic("README.md doesn't show\n{screen}")
+  }
+
+  run.press("\t", "2 │[●]│ ● │")
+  run.press(" ", "3 │ + │ + │   │")
+  run.press("\t ", "Gold played a2-a3.")
+  run.press("", "Blue played")
+  run.press("q", "Abandon this match?")
+  run.type_keys("y")
+  run.wait_for_exit(0)
+}
+
 fn use_linked_folder() {
   io.make_private_folders("synced")
   io.save("synced/library.json", two_ready)
@@ -199,6 +219,7 @@ fn refuse_linked_file() {
 }
 
 fn main() {
+  play_readme_example()
   use_linked_folder()
   refuse_linked_file()
   play_and_save()
